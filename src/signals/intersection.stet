@@ -1,0 +1,154 @@
+// What the technician supplies, and the check that it makes sense.
+
+import json { Json }
+
+// Traffic is counted by the hour, so a longer cycle would have no meaning.
+pub type Seconds = Int where 0 <= it <= 3600
+pub type PositiveSeconds = Int where 1 <= it <= 3600
+
+// These ranges are far beyond any road's. They let loads be compared exactly, with no overflow.
+pub type Count = Int where 0 <= it <= 1_000_000
+pub type LaneCapacity = Int where 1 <= it <= 1_000_000
+pub type Lanes = Int where 1 <= it <= 100
+pub type Meters = Decimal(2) where 0.01 <= it <= 1000
+pub type MetersPerSecond = Decimal(2) where 0.1 <= it <= 10
+
+pub type Name = Text where not it.is_blank(), "can't be blank"
+
+pub data Traffic {
+  name: Name,
+  count: Count,                 // vehicles per hour
+  lane_capacity: LaneCapacity,  // vehicles that one lane passes in an hour of green
+  lanes: Lanes = 1,
+  minimum: PositiveSeconds = 7,
+}
+
+pub data Crossing {
+  name: Name,
+  length: Meters,
+  walking_speed: MetersPerSecond = 1.2,
+  step_off: Seconds = 7,  // how far into the green someone may still start to cross
+}
+
+pub type Movement = car(Traffic) | bus(Traffic) | pedestrian(Crossing)
+
+// The clearance follows the stage's green.
+pub data Stage { name: Name, movements: List<Text>, clearance: Seconds }
+
+pub data Intersection {
+  cycle: PositiveSeconds,
+  movements: List<Movement>,
+  conflicts: List<(Text, Text)>,  // This has no default, so that it can't be forgotten.
+  stages: List<Stage>,            // The first stage follows the last.
+}
+
+pub Movement is Json { tag = :member("type") }
+pub Intersection is Json
+
+pub fn Movement.name(self) -> Str {
+  match self {
+    :car(traffic) | :bus(traffic) => traffic.name
+    :pedestrian(crossing) => crossing.name
+  }
+}
+
+// The shortest green that the movement may be shown.
+pub fn Movement.minimum(self) -> Int {
+  claim result >= 1
+  claim match self {
+    :car(traffic) | :bus(traffic) => result == traffic.minimum
+    :pedestrian(crossing) =>
+      crossing.is_crossed_in(result) and not crossing.is_crossed_in(result - 1)
+  }
+
+  match self {
+    :car(traffic) | :bus(traffic) => traffic.minimum
+    :pedestrian(crossing) =>
+      crossing.step_off + crossing.length.units.ceil_div(crossing.walking_speed.units)
+  }
+}
+
+// Whether the last person to step off reaches the far curb within a green of this length.
+pub spec fn Crossing.is_crossed_in(self, seconds: Int) -> Bool {
+  (seconds - @step_off) * @walking_speed.units >= @length.units
+}
+
+pub fn Stage.serves(self, movement: Str) -> Bool { @movements.any(name => name == movement) }
+
+pub type Mistake =
+  | no_stages
+  | repeated_movement(Text)
+  | repeated_stage(Text)
+  | unknown_movement(Text)
+  | never_served(Text)
+  | conflicts_with_itself(Text)
+  | conflict(stage: Text, one: Text, other: Text)
+
+pub Mistake is Shown {
+  fn text(self) -> Text {
+    match self {
+      :no_stages => "there are no stages"
+      :repeated_movement(name) => "two movements are named \"{name}\""
+      :repeated_stage(name) => "two stages are named \"{name}\""
+      :unknown_movement(name) => "there is no movement named \"{name}\""
+      :never_served(name) => "\"{name}\" isn't in any stage"
+      :conflicts_with_itself(name) => "\"{name}\" is said to conflict with itself"
+      :conflict(stage, one, other) =>
+        "\"{one}\" and \"{other}\" conflict, but both run in stage \"{stage}\""
+    }
+  }
+}
+
+// Every movement has a stage, and no stage has two that conflict.
+pub spec fn Intersection.is_sound(self) -> Bool {
+  @stages.size > 0
+    and (every movement in @movements {
+      any stage in @stages { stage.serves(movement.name()) }
+    })
+    and every pair in @conflicts {
+      every stage in @stages { not (stage.serves(pair.0) and stage.serves(pair.1)) }
+    }
+}
+
+// Fails with the first mistake that it finds.
+pub fn Intersection.check(self) fails Mistake {
+  claim if succeeds { @is_sound() }
+
+  if @stages.is_empty() { fail :no_stages }
+  @check_names()
+
+  for movement in @movements {
+    if not @stages.any(stage => stage.serves(movement.name())) {
+      fail :never_served(movement.name())
+    }
+  }
+
+  for (one, other) in @conflicts {
+    if one == other { fail :conflicts_with_itself(one) }
+    if @stages.first_where(each => each.serves(one) and each.serves(other)) is some(stage) {
+      fail :conflict(stage.name, one, other)
+    }
+  }
+}
+
+// A misspelled name could otherwise hide a conflict.
+fn Intersection.check_names(self) fails Mistake {
+  var movements = Set<Text>(), stages = Set<Text>()
+  for movement in @movements {
+    if movements.has(movement.name()) { fail :repeated_movement(movement.name()) }
+    movements.add(movement.name())
+  }
+
+  for stage in @stages {
+    if stages.has(stage.name) { fail :repeated_stage(stage.name) }
+    stages.add(stage.name)
+    for name in stage.movements {
+      if not movements.has(name) { fail :unknown_movement(name) }
+    }
+  }
+
+  for (one, other) in @conflicts {
+    if not movements.has(one) { fail :unknown_movement(one) }
+    if not movements.has(other) { fail :unknown_movement(other) }
+  }
+}

@@ -1,0 +1,34 @@
+// Short ways for tests to describe an intersection.
+
+import ./intersection {
+  Count, Crossing, Intersection, Meters, Movement, PositiveSeconds, Seconds, Stage, Traffic,
+}
+
+pub fn car(name: Str, count: Count, minimum: PositiveSeconds = 7) -> Movement {
+  :car(Traffic { name, count, lane_capacity: 1800, minimum })
+}
+
+pub fn bus(name: Str, count: Count) -> Movement {
+  :bus(Traffic { name, count, lane_capacity: 900 })
+}
+
+pub fn crossing(name: Str, length: Meters) -> Movement { :pedestrian(Crossing { name, length }) }
+
+// `sequence` lists each stage's movements, as in "east west | north". Stages are named from "1".
+pub fn site(
+  cycle: PositiveSeconds,
+  movements: [Movement],
+  sequence: Str,
+  clearance: Seconds = 5,
+) -> Intersection {
+  var stages = List<Stage>()
+  for names in sequence.split('|') {
+    stages.push(Stage {
+      name: "{stages.size + 1}",
+      movements: names.words().map(name => "{name}"),
+      clearance,
+    })
+  }
+
+  Intersection { cycle, movements, conflicts: [], stages }
+}
