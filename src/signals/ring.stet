@@ -24,6 +24,10 @@ internal spec fn Span.length(self, starts: [Size], cycle: Int) -> Int {
   if @from < @until { closes - opens } else { (cycle - opens) + closes }
 }
 
+internal spec fn Span.has(self, stage: Int) -> Bool {
+  if @from < @until { @from <= stage < @until } else { stage >= @from or stage < @until }
+}
+
 internal spec fn meets(starts: [Size], needs: [Need], stage_count: Int, cycle: Int) -> Bool {
   starts.size == stage_count > 0
     and starts[0] == 0

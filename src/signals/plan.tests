@@ -1,0 +1,35 @@
+import ./samples { car, crossing, site }
+
+fn green(start: Int, seconds: Int) -> Green { Green { start, seconds } }
+
+test "minimums that don't fit are refused with the cycle that they require" {
+  movements = [car("road", 500), crossing("walk", 24)]
+  expect draft(site(43, movements, "road | walk")) fails CycleTooShort { cycle: 43, required: 44 }
+  expect draft(site(44, movements, "road | walk")).stages() == [
+    StageTiming { name: "1", start: 0, green: 7, clearance: 5 },
+    StageTiming { name: "2", start: 12, green: 27, clearance: 5 },
+  ]
+}
+
+test "a conflict is refused however long the cycle is" {
+  together = site(3600, [car("road", 500), crossing("walk", 24)], "road walk")
+  expect draft(Intersection { ..together, conflicts: [("road", "walk")] }) fails Mistake.conflict(
+    "1",
+    "road",
+    "walk",
+  )
+}
+
+test "a movement stays green through the clearance between its stages" {
+  movements = [crossing("walk", 14.4), car("a", 1), car("b", 1), car("c", 1)]
+  expect draft(site(36, movements, "a walk | b walk | c")).greens(0) == [green(0, 19)]
+  expect draft(site(36, movements, "a walk | b | c walk")).greens(0) == [green(24, 19)]
+  expect draft(site(36, movements, "a walk | b walk | c walk")).greens(0) == [green(0, 36)]
+}
+
+test "a crossing that's green twice gets its whole minimum both times" {
+  movements = [crossing("walk", 12), car("a", 1), car("b", 1)]
+  expect draft(site(67, movements, "walk | a | walk | b")) fails CycleTooShort { required: 68, .. }
+  expect draft(site(68, movements, "walk | a | walk | b")).greens(0)
+    == [green(0, 17), green(34, 17)]
+}

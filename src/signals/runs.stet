@@ -1,0 +1,134 @@
+// Works out from the sequence of stages when each movement turns green and red.
+//
+// A run is one unbroken green of a movement. It lasts through consecutive stages and the clearances
+// between them, and may wrap from the last stage to the first.
+
+import ./intersection { Intersection, Movement, Stage }
+import ./ring { Need, Span }
+
+internal fn next_stage(stage: Size, stage_count: Size) -> Size {
+  if stage + 1 < stage_count { stage + 1 } else { 0 }
+}
+
+internal fn previous_stage(stage: Size, stage_count: Size) -> Int {
+  if stage > 0 { stage - 1 } else { stage_count - 1 }
+}
+
+// The movement is in every stage of the span, and stops for the last one's clearance unless it
+// never stops at all.
+internal spec fn is_run(stages: [Stage], name: Str, span: Span) -> Bool {
+  span.from < stages.size
+    and span.until < stages.size
+    and (every at, stage in stages {
+      if span.has(at) { stage.serves(name) }
+    })
+    and if span.from == span.until {
+      span.from == 0 and span.clearance == 0
+    } else {
+      not stages[previous_stage(span.from, stages.size)].serves(name)
+        and not stages[span.until].serves(name)
+        and span.clearance == stages[previous_stage(span.until, stages.size)].clearance
+    }
+}
+
+internal fn spans_of(stages: [Stage], name: Str) -> List<Span> {
+  require stages.size > 0
+  claim every span in result { is_run(stages, name, span) }
+  claim every span: Span {
+    if is_run(stages, name, span) { result.has(span) }
+  }
+
+  first_red = stages.find_where(stage => not stage.serves(name))
+    else return [Span { from: 0, until: 0, clearance: 0 }]
+
+  var spans = List<Span>()
+  for from, stage in stages {
+    invariant every span in spans { is_run(stages, name, span) }
+    invariant every span: Span {
+      if is_run(stages, name, span) and span.from < from { spans.has(span) }
+    }
+
+    if not stage.serves(name) or stages[previous_stage(from, stages.size)].serves(name) { continue }
+    until = if stages[from..].find_where(later => not later.serves(name)) is some(count) {
+      from + count
+    } else {
+      first_red
+    }
+
+    spans.push(Span {
+      from,
+      until,
+      clearance: stages[previous_stage(until, stages.size)].clearance,
+    })
+  }
+
+  spans
+}
+
+internal fn stage_span(stages: [Stage], at: Size) -> Span {
+  Span { from: at, until: next_stage(at, stages.size), clearance: stages[at].clearance }
+}
+
+// Starting the stages at these seconds shows each of them, and gives every green its minimum.
+internal spec fn keeps_minimums(site: Intersection, starts: [Size], cycle: Int) -> Bool {
+  starts.size == site.stages.size > 0
+    and starts[0] == 0
+    and (every start in starts { start <= cycle })
+    and (every at in 0..site.stages.size { stage_span(site.stages, at).length(starts, cycle) >= 1 })
+    and every movement in site.movements {
+      every span: Span {
+        if is_run(site.stages, movement.name(), span) {
+          span.length(starts, cycle) >= movement.minimum()
+        }
+      }
+    }
+}
+
+// Returns the needs that a timing meets just when it keeps the minimums.
+internal fn minimums(site: Intersection) -> List<Need> {
+  require site.stages.size > 0
+  claim every starts: [Size], cycle: Int {
+    ring.meets(starts, result, site.stages.size, cycle) == keeps_minimums(site, starts, cycle)
+  }
+
+  for_stages =
+    List.filled_by(site.stages.size, at => Need { span: stage_span(site.stages, at), seconds: 1 })
+  for_movements = site.movements.flat_map(movement => needs_of(site.stages, movement))
+  prove every need in for_movements {
+    any movement in site.movements {
+      is_run(site.stages, movement.name(), need.span) and need.seconds == movement.minimum()
+    }
+  }
+
+  needs = for_stages + for_movements
+
+  prove every at in 0..site.stages.size {
+    needs.has(Need { span: stage_span(site.stages, at), seconds: 1 })
+  }
+
+  prove every movement in site.movements {
+    every span: Span {
+      if is_run(site.stages, movement.name(), span) {
+        needs.has(Need { span, seconds: movement.minimum() })
+      }
+    }
+  }
+
+  needs
+}
+
+fn needs_of(stages: [Stage], movement: Movement) -> List<Need> {
+  require stages.size > 0
+  claim every need in result {
+    is_run(stages, movement.name(), need.span) and need.seconds == movement.minimum()
+  }
+
+  claim every span: Span {
+    if is_run(stages, movement.name(), span) {
+      result.has(Need { span, seconds: movement.minimum() })
+    }
+  }
+
+  seconds = movement.minimum()
+  spans_of(stages, movement.name()).map(span => Need { span, seconds })
+}
