@@ -1,7 +1,7 @@
 // Drafts a timing plan for an intersection.
 
 import ./intersection { Intersection, Mistake }
-import ./ring
+import ./ring { Span }
 import ./runs { keeps_minimums }
 
 // Only this module can make a Plan, and it has to prove these claims of each.
@@ -70,8 +70,44 @@ pub data Green { start: Int, seconds: Int }
 // `movement` is a position in the intersection's list of movements.
 pub fn Plan.greens(self, movement: Size) -> List<Green> {
   require movement < @site.movements.size
+  claim result.size > 0
   claim every green in result { green.seconds >= @site.movements[movement].minimum() }
 
   runs.spans_of(@site.stages, @site.movements[movement].name())
     .map(span => Green { start: @starts[span.from], seconds: span.green(@starts, @site.cycle) })
+}
+
+pub spec fn Green.covers(self, second: Int, cycle: Int) -> Bool {
+  @start <= second < @start + @seconds or second + cycle < @start + @seconds
+}
+
+pub proof fn conflicting_movements_are_never_green_together(
+  plan: Plan,
+  one: Size,
+  other: Size,
+  second: Int,
+) {
+  require one < plan.site.movements.size, other < plan.site.movements.size
+  require plan.site.conflicts.any(
+    pair => pair.0 == plan.site.movements[one].name()
+      and pair.1 == plan.site.movements[other].name()
+  )
+  require 0 <= second < plan.site.cycle
+  claim not (plan.greens(one).any(green => green.covers(second, plan.site.cycle))
+    and plan.greens(other).any(green => green.covers(second, plan.site.cycle)))
+
+  stages = plan.site.stages
+  (name, other_name) = (plan.site.movements[one].name(), plan.site.movements[other].name())
+  prove every at in 1..stages.size { plan.starts[at - 1] <= plan.starts[at] } by {
+    prove runs.stage_span(stages, at - 1).length(plan.starts, plan.site.cycle) >= 1
+  }
+
+  prove plan.starts.is_sorted()
+
+  // If two runs overlapped, one would hold the stage in which the other begins.
+  prove every a: Span, b: Span {
+    if runs.is_run(stages, name, a) and runs.is_run(stages, other_name, b) {
+      not a.has(b.from) and not b.has(a.from)
+    }
+  }
 }

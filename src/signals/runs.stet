@@ -34,6 +34,7 @@ internal spec fn is_run(stages: [Stage], name: Str, span: Span) -> Bool {
 internal fn spans_of(stages: [Stage], name: Str) -> List<Span> {
   require stages.size > 0
   claim every span in result { is_run(stages, name, span) }
+  claim if stages.any(stage => stage.serves(name)) { result.size > 0 }
   claim every span: Span {
     if is_run(stages, name, span) { result.has(span) }
   }
@@ -44,6 +45,14 @@ internal fn spans_of(stages: [Stage], name: Str) -> List<Span> {
   var spans = List<Span>()
   for from, stage in stages {
     invariant every span in spans { is_run(stages, name, span) }
+
+    // Until a run begins, the only green is one that's carried over from the last stage.
+    invariant if spans.size == 0 {
+      every at in 0..from {
+        if stages[at].serves(name) { at < first_red and stages[stages.size - 1].serves(name) }
+      }
+    }
+
     invariant every span: Span {
       if is_run(stages, name, span) and span.from < from { spans.has(span) }
     }
