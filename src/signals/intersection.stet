@@ -52,6 +52,8 @@ pub fn Movement.name(self) -> Str {
   }
 }
 
+pub fn Traffic.capacity(self) -> Int { @lanes * @lane_capacity }
+
 // The shortest green that the movement may be shown.
 pub fn Movement.minimum(self) -> Int {
   claim result >= 1

@@ -1,5 +1,6 @@
 // Drafts a timing plan for an intersection.
 
+import ./sharing { Budget }
 import ./intersection { Intersection, Mistake }
 import ./ring { Span }
 import ./runs { keeps_minimums }
@@ -17,6 +18,7 @@ pub CycleTooShort is Shown {
   }
 }
 
+// Reserves the minimums, and gives the spare seconds to the most overloaded movements.
 pub fn draft(site: Intersection) -> Plan fails Mistake | CycleTooShort {
   claim if succeeds { result.site == site }
 
@@ -31,12 +33,13 @@ pub fn draft(site: Intersection) -> Plan fails Mistake | CycleTooShort {
 
   site.check()
   minimums = runs.minimums(site)
-  starts = ring.place(minimums, site.stages.size, site.cycle) else fail CycleTooShort {
+  var budget = Budget.reserve(site, minimums) else fail CycleTooShort {
     cycle: site.cycle,
     required: ring.shortest_cycle(minimums, site.stages.size),
   }
 
-  Plan { site, starts }
+  budget.share_out()
+  Plan { site, starts: budget.starts }
 }
 
 pub data StageTiming { name: Text, start: Int, green: Int, clearance: Int }
@@ -75,6 +78,20 @@ pub fn Plan.greens(self, movement: Size) -> List<Green> {
 
   runs.spans_of(@site.stages, @site.movements[movement].name())
     .map(span => Green { start: @starts[span.from], seconds: span.green(@starts, @site.cycle) })
+}
+
+pub fn Plan.total_green(self, movement: Size) -> Int {
+  @greens(movement).sum(green => green.seconds)
+}
+
+// Arrivals as a percentage of what the green can pass, or none for a crossing. It's rounded up, so
+// that it's over 100 just when the queue keeps growing.
+pub fn Plan.load_percent(self, movement: Size) -> Int? {
+  match @site.movements[movement] {
+    :car(traffic) | :bus(traffic) =>
+      (100 * traffic.count * @site.cycle).ceil_div(traffic.capacity() * @total_green(movement))
+    :pedestrian(_) => none
+  }
 }
 
 pub spec fn Green.covers(self, second: Int, cycle: Int) -> Bool {

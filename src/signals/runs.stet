@@ -126,7 +126,7 @@ internal fn minimums(site: Intersection) -> List<Need> {
   needs
 }
 
-fn needs_of(stages: [Stage], movement: Movement) -> List<Need> {
+internal fn needs_of(stages: [Stage], movement: Movement) -> List<Need> {
   require stages.size > 0
   claim every need in result {
     is_run(stages, movement.name(), need.span) and need.seconds == movement.minimum()

@@ -1,0 +1,41 @@
+import ./intersection { PositiveSeconds, Traffic }
+import ./plan { draft }
+import ./samples { car, crossing, site }
+
+fn stage_greens(cycle: PositiveSeconds, movements: [Movement], sequence: Str) -> List<Int> {
+  draft(site(cycle, movements, sequence)).stages().map(stage => stage.green)
+}
+
+test "green goes in proportion to traffic per lane" {
+  expect stage_greens(90, [car("a", 900), car("b", 300)], "a | b") == [60, 20]
+
+  wide = Movement.car(Traffic { name: "a", count: 900, lane_capacity: 1800, lanes: 3 })
+  expect stage_greens(90, [wide, car("b", 300)], "a | b") == [40, 40]
+}
+
+test "a crossing keeps its minimum against any traffic" {
+  expect stage_greens(90, [car("a", 1_000_000), crossing("walk", 24)], "a | walk") == [53, 27]
+}
+
+test "a spanning movement takes its seconds in the stage where they also help another" {
+  movements = [car("through", 1200), car("quiet", 10), car("busy", 600), car("side", 300)]
+  expect stage_greens(90, movements, "through quiet | through busy | side") == [7, 52, 16]
+  expect stage_greens(90, movements, "through busy | side | through quiet") == [52, 16, 7]
+}
+
+test "both greens of a movement count toward its load" {
+  movements = [car("twice", 500), car("a", 400), car("b", 100), car("c", 100), car("d", 100)]
+  expect stage_greens(90, movements, "twice a | b | twice c | d") == [40, 10, 10, 10]
+}
+
+test "a tie goes to the shorter green, and then to the movement that's listed first" {
+  expect stage_greens(91, [car("b", 500), car("a", 500)], "a | b") == [40, 41]
+  expect stage_greens(90, [car("a", 0), crossing("walk", 24)], "a | walk") == [40, 40]
+}
+
+test "a load is over 100% as soon as more arrives than can leave" {
+  expect draft(site(80, [car("a", 900), crossing("b", 27.6)], "a | b")).load_percent(0) == 100
+  overloaded = draft(site(80, [car("a", 901), crossing("b", 27.6)], "a | b"))
+  expect overloaded.load_percent(0) == 101
+  expect overloaded.load_percent(1) is none
+}
