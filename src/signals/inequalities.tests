@@ -1,0 +1,34 @@
+const up_to_six = Bounds { low: 0, high: 6 }
+
+test "a solution in fractions isn't enough" {
+  at_least_half = Inequality { weights: [2], least: 1 }
+  expect solve([at_least_half], [up_to_six]) == [1]
+  expect solve([at_least_half, Inequality { weights: [-2], least: -1 }], [up_to_six]) is none
+}
+
+type Small = Int where -5 <= it <= 5
+
+fn satisfies(inequalities: [Inequality], x: Int, y: Int, z: Int) -> Bool {
+  inequalities.all(
+    each => each.weights[0] * x + each.weights[1] * y + each.weights[2] * z >= each.least
+  )
+}
+
+test "it finds a solution just when trying every value does" (
+  rows: [(Small, Small, Small, Small); 4],
+) {
+  inequalities = rows.map(row => Inequality { weights: [row.0, row.1, row.2], least: row.3 })
+  var solutions = List<List<Size>>()
+  for x in 0..=6 {
+    for y in 0..=6 {
+      for z in 1..=3 {
+        if satisfies(inequalities, x, y, z) { solutions.push([x, y, z]) }
+      }
+    }
+  }
+
+  match solve(inequalities, [up_to_six, up_to_six, Bounds { low: 1, high: 3 }]) {
+    some(found) => expect solutions.has(found)
+    none => expect solutions.is_empty()
+  }
+}
