@@ -1,3 +1,4 @@
+import ./model
 import ./samples { car, crossing, site }
 
 fn green(start: Int, seconds: Int) -> Green { Green { start, seconds } }
@@ -32,4 +33,44 @@ test "a crossing that's green twice gets its whole minimum both times" {
   expect draft(site(67, movements, "walk | a | walk | b")) fails CycleTooShort { required: 68, .. }
   expect draft(site(68, movements, "walk | a | walk | b")).greens(0)
     == [green(0, 17), green(34, 17)]
+}
+
+fn compare_with_model(seed: u64) {
+  small = model.small_site(seed)
+  safe = model.safe_timings(small, small.cycle)
+  plan = draft(small) catch CycleTooShort(refusal) {
+    expect safe.is_empty()
+    expect model.safe_timings(small, refusal.required - 1).is_empty()
+    expect not model.safe_timings(small, refusal.required).is_empty()
+    return
+  }
+
+  timing = plan.stages().map(stage => stage.green)
+  expect safe.has(timing)
+
+  greens = model.totals(small, timing)
+  others = safe.map(other => model.totals(small, other))
+  for movement in 0..small.movements.size {
+    var reported = List.filled(small.cycle, false)
+    for run in plan.greens(movement) {
+      for second in run.start..run.start + run.seconds { reported[second % small.cycle] = true }
+    }
+
+    expect reported == model.lights(small, timing, movement)
+    expect plan.total_green(movement) == greens[movement]
+    expect not others.any(other => model.is_fairer_to(small, movement, greens, other))
+  }
+}
+
+test "no timing that keeps the minimums is fairer than the plan" (seed: u64) {
+  compare_with_model(seed)
+}
+
+test "a case that was unfair when seconds couldn't move between a movement's greens" {
+  compare_with_model(19)
+}
+
+test "the model agrees on thousands of intersections" {
+  set_time_limit(120s)
+  for seed in 0..3000 { compare_with_model(u64(seed)) }
 }

@@ -6,11 +6,11 @@
 import ./intersection { Intersection, Movement, Stage }
 import ./ring { Need, Span }
 
-internal fn next_stage(stage: Size, stage_count: Size) -> Size {
+fn next_stage(stage: Size, stage_count: Size) -> Size {
   if stage + 1 < stage_count { stage + 1 } else { 0 }
 }
 
-internal fn previous_stage(stage: Size, stage_count: Size) -> Int {
+fn previous_stage(stage: Size, stage_count: Size) -> Int {
   if stage > 0 { stage - 1 } else { stage_count - 1 }
 }
 
@@ -126,7 +126,7 @@ internal fn minimums(site: Intersection) -> List<Need> {
   needs
 }
 
-internal fn needs_of(stages: [Stage], movement: Movement) -> List<Need> {
+fn needs_of(stages: [Stage], movement: Movement) -> List<Need> {
   require stages.size > 0
   claim every need in result {
     is_run(stages, movement.name(), need.span) and need.seconds == movement.minimum()

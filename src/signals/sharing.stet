@@ -5,49 +5,49 @@
 // them the others can use too.
 
 import ./intersection { Intersection, Movement }
+import ./promises { Promise }
 import ./ring { Need }
 import ./runs
 
-// What one run has been promised, and the most that it could still reach.
-type Share { promise: Need, ceiling: Int }
+// A bidder for spare seconds. `ceiling` is the most that its promise could still reach.
+type Account { promise: Promise, ceiling: Int, count: Int = 0, capacity: Int = 1 }
 
-fn Share.can_grow(self) -> Bool { @promise.seconds < @ceiling }
-fn Share.one_more(self) -> Need { Need { ..@promise, seconds: @promise.seconds + 1 } }
-
-// One movement's demand, and a share for each of its runs.
-type Account { count: Int, capacity: Int, shares: List<Share> }
-
-fn Account.new(site: Intersection, movement: Movement) -> Account {
-  shares =
-    runs.needs_of(site.stages, movement).map(promise => Share { promise, ceiling: site.cycle })
+fn movement_account(site: Intersection, movement: Movement) -> Account {
+  spans = runs.spans_of(site.stages, movement.name())
+  seconds = spans.size * movement.minimum()
+  account = Account { promise: Promise { spans, seconds }, ceiling: site.cycle }
   match movement {
     :car(traffic) | :bus(traffic) => Account {
+      ..account,
       count: traffic.count,
       capacity: traffic.capacity(),
-      shares,
     }
 
-    // With no load, a crossing only gets the spare seconds that no vehicle can use in its place.
-    :pedestrian(_) => Account { count: 0, capacity: 1, shares }
+    // With no load, a crossing only gets the spare seconds that cost no vehicle anything.
+    :pedestrian(_) => account
   }
 }
 
-fn Account.green(self) -> Int { @shares.sum(share => share.promise.seconds) }
+fn stage_account(site: Intersection, stage: Size) -> Account {
+  promise = Promise { spans: [runs.stage_span(site.stages, stage)], seconds: 1 }
+  Account { promise, ceiling: site.cycle }
+}
+
+fn Account.can_grow(self) -> Bool { @promise.seconds < @ceiling }
 
 // A load is count / (capacity * green), times the cycle. Cross-multiplying keeps that exact.
 fn Account.is_needier_than(self, other: Account) -> Bool {
-  load = @count * other.capacity * other.green()
-  other_load = other.count * @capacity * @green()
-  load > other_load or (load == other_load and @green() < other.green())
+  load = @count * other.capacity * other.promise.seconds
+  other_load = other.count * @capacity * @promise.seconds
+  load > other_load or (load == other_load and @promise.seconds < other.promise.seconds)
 }
 
-// `starts` is a timing that keeps every promise so far. There's an account for each movement.
 internal type Budget {
   internal readonly cycle: Size,
   internal readonly stage_count: Size,
   internal readonly minimums: List<Need>,
-  internal readonly starts: List<Size>,
-  accounts: List<Account>,
+  internal readonly starts: List<Size>,  // a timing that keeps every promise so far
+  accounts: List<Account>,               // one for each movement, and then one for each stage
 }
   // However the seconds are shared, they never come out of a minimum.
   claim ring.meets(@starts, @minimums, @stage_count, @cycle)
@@ -58,71 +58,48 @@ internal fn Budget.reserve(site: Intersection, minimums: [Need]) -> Budget? {
 
   stage_count = site.stages.size
   starts = try ring.place(minimums, stage_count, site.cycle)
-  accounts = site.movements.map(movement => Account.new(site, movement))
+  accounts = site.movements.map(movement => movement_account(site, movement))
+    + List.filled_by(stage_count, stage => stage_account(site, stage))
   Budget { cycle: site.cycle, stage_count, minimums, starts, accounts }
 }
 
-// Offers each second to the most overloaded movement, until none can be given any more.
+// The stages bid last, to even out any seconds whose place makes no difference to a movement.
 internal fn Budget.share_out(edit self) {
-  while @neediest() is some(movement) { @offer_second(movement) }
+  movement_count = @accounts.size - @stage_count
+  while neediest(@accounts[..movement_count]) is some(movement) { @offer_second(movement) }
+  while neediest(@accounts) is some(stage) { @offer_second(stage) }
 }
 
-fn Budget.neediest(self) -> Size? {
-  var neediest: Size? = none
-  for movement, account in @accounts {
-    if not account.shares.any(share => share.can_grow()) { continue }
-    if neediest is some(leader) and not account.is_needier_than(@accounts[leader]) { continue }
-    neediest = movement
+fn neediest(accounts: [Account]) -> Size? {
+  var found: Size? = none
+  for at, account in accounts {
+    if not account.can_grow() { continue }
+    if found is some(leader) and not account.is_needier_than(accounts[leader]) { continue }
+    found = at
   }
 
-  neediest
+  found
 }
 
-// Promises the movement one more second, if any of its runs has room for it.
-fn Budget.offer_second(edit self, movement: Size) {
-  while @cheapest_run(movement) is some(run) {
-    wanted = @accounts[movement].shares[run].one_more()
-    has_room = @make_room(wanted)
-    edit share = @accounts[movement].shares[run]
-    if has_room {
-      share.promise = wanted
-      return
-    }
+// If there's no room for the second, there never will be, since promises only grow.
+fn Budget.offer_second(edit self, at: Size) {
+  @accounts[at].promise.seconds += 1
+  if @accounts[at].promise.green(@starts, @cycle) >= @accounts[at].promise.seconds { return }
 
-    // Promises only grow, so there will never be room later.
-    share.ceiling = share.promise.seconds
+  if @place_stages() is some(starts) {
+    @starts = starts
+  } else {
+    edit account = @accounts[at]
+    account.promise.seconds -= 1
+    account.ceiling = account.promise.seconds
   }
 }
 
-// Of the runs that can still grow, picks the one that leaves most of the cycle to spare, and then
-// the shortest.
-fn Budget.cheapest_run(self, movement: Size) -> Size? {
-  shares = @accounts[movement].shares
-  open = List<Size>.filled_by(shares.size, run => run).filter(run => shares[run].can_grow())
-  if open.size <= 1 { return open.first() }
+// Finds a timing that keeps every minimum and every promise.
+fn Budget.place_stages(self) -> List<Size>? {
+  claim if result is some(starts) { ring.meets(starts, @minimums, @stage_count, @cycle) }
 
-  open.min_by(run => {
-    wanted = shares[run].one_more()
-    (ring.shortest_cycle(@needs_with(wanted), @stage_count), wanted.seconds)
-  })
-}
-
-// Moves the stages to meet one more need. Returns false if that would break a promise.
-fn Budget.make_room(edit self, wanted: Need) -> Bool {
-  if wanted.span.green(@starts, @cycle) < wanted.seconds {
-    @starts = ring.place(@needs_with(wanted), @stage_count, @cycle) else return false
-  }
-
-  true
-}
-
-fn Budget.needs_with(self, wanted: Need) -> List<Need> {
-  claim every need in @minimums { result.has(need) }
-
-  var needs = @minimums + [wanted]
-  for account in @accounts {
-    for share in account.shares { needs.push(share.promise) }
-  }
-
-  needs
+  promised = @accounts.map(account => account.promise)
+  shares = try promises.split(promised, @minimums, @stage_count, @cycle)
+  ring.place(@minimums + shares, @stage_count, @cycle)
 }

@@ -39,3 +39,13 @@ test "a load is over 100% as soon as more arrives than can leave" {
   expect overloaded.load_percent(0) == 101
   expect overloaded.load_percent(1) is none
 }
+
+test "a movement's seconds move to whichever of its greens helps another" {
+  movements = [car("twice", 900), car("quiet", 10), car("side", 300)]
+  expect stage_greens(100, movements, "twice | side | twice quiet | side") == [7, 10, 53, 10]
+}
+
+test "stages are as even as they can be where it makes no difference to any movement" {
+  expect stage_greens(100, [car("a", 900), car("b", 300)], "a | b | a | b") == [30, 10, 30, 10]
+  expect stage_greens(90, [], "|") == [40, 40]
+}

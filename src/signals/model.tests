@@ -1,0 +1,120 @@
+// A slow and obvious model for the tests. It tries every timing, and watches each light second by
+// second. A timing is a green time for each stage.
+
+import random
+import ./intersection { Crossing, Intersection, Movement, Stage, Traffic }
+
+// An intersection that's small enough to search. Its movements may be in any set of stages.
+pub fn small_site(seed: u64) -> Intersection {
+  var rng = random.new(seed)
+  var stages = List.filled_by(1 + rng.below(5), at => Stage {
+    name: "s{at}",
+    movements: [],
+    clearance: rng.below(3),
+  })
+
+  var movements = List<Movement>()
+  for at in 0..1 + rng.below(6) {
+    name = "m{at}"
+    home = rng.below(stages.size)
+    for stage in 0..stages.size {
+      if stage == home or rng.below(4) == 0 { stages[stage].movements.push(name) }
+    }
+
+    traffic = Traffic {
+      name,
+      count: 100 * rng.below(9),
+      lane_capacity: 900,
+      lanes: 1 + rng.below(2),
+      minimum: 1 + rng.below(4),
+    }
+
+    movements.push(match rng.below(3) {
+      0 => :car(traffic)
+      1 => :bus(traffic)
+      else => :pedestrian(Crossing { name, length: 1.5, step_off: rng.below(5) })
+    })
+  }
+
+  cycle = stages.sum(stage => stage.clearance + 1) + rng.below(13)
+  Intersection { cycle, movements, conflicts: [], stages }
+}
+
+// Whether the movement is green, for each second of the cycle.
+pub fn lights(site: Intersection, timing: [Int], movement: Size) -> List<Bool> {
+  is_in = site.stages.map(stage => stage.movements.has("m{movement}"))
+  var seconds = List<Bool>()
+  for at, stage in site.stages {
+    seconds.grow_by(timing[at], is_in[at])
+    seconds.grow_by(stage.clearance, is_in[at] and is_in[(at + 1) % is_in.size])
+  }
+
+  seconds
+}
+
+// Each movement's seconds of green.
+pub fn totals(site: Intersection, timing: [Int]) -> List<Int> {
+  List.filled_by(
+    site.movements.size,
+    movement => lights(site, timing, movement).count(is_green => is_green),
+  )
+}
+
+fn is_long_enough(movement: Movement, seconds: Int) -> Bool {
+  match movement {
+    :car(traffic) | :bus(traffic) => seconds >= traffic.minimum
+    :pedestrian(crossing) =>
+      crossing.walking_speed.units * (seconds - crossing.step_off) >= crossing.length.units
+  }
+}
+
+fn is_safe(site: Intersection, timing: [Int]) -> Bool {
+  for at, movement in site.movements {
+    seconds = lights(site, timing, at)
+    red = seconds.find(false) else 0
+    from_red = seconds[red..] + seconds[..red]
+    for green in from_red.split_where(is_green => not is_green) {
+      if green.size > 0 and not is_long_enough(movement, green.size) { return false }
+    }
+  }
+
+  true
+}
+
+fn splits(seconds: Int, parts: Int) -> List<List<Int>> {
+  if parts == 1 {
+    return if seconds >= 1 { [[seconds]] } else { [] }
+  }
+
+  var all = List<List<Int>>()
+  for last in 1..seconds {
+    for rest in splits(seconds - last, parts - 1) { all.push(rest + [last]) }
+  }
+
+  all
+}
+
+pub fn safe_timings(site: Intersection, cycle: Int) -> List<List<Int>> {
+  splits(cycle - site.stages.sum(stage => stage.clearance), site.stages.size)
+    .filter(timing => is_safe(site, timing))
+}
+
+pub fn load(site: Intersection, movement: Size, green: Int) -> F64 {
+  match site.movements[movement] {
+    :car(traffic) | :bus(traffic) =>
+      F64(traffic.count * site.cycle) / F64(traffic.lanes * traffic.lane_capacity * green)
+    :pedestrian(_) => 0.0
+  }
+}
+
+// Whether `other` gives the movement more green, and all who pay are still less loaded than it was.
+pub fn is_fairer_to(site: Intersection, movement: Size, greens: [Int], other: [Int]) -> Bool {
+  for payer, green in other {
+    if green < greens[payer]
+        and load(site, payer, green) >= load(site, movement, greens[movement]) {
+      return false
+    }
+  }
+
+  other[movement] > greens[movement]
+}
