@@ -33,13 +33,24 @@ pub fn draft(site: Intersection) -> Plan fails Mistake | CycleTooShort {
 
   site.check()
   minimums = runs.minimums(site)
-  var budget = Budget.reserve(site, minimums) else fail CycleTooShort {
+  starts = ring.place(minimums, site.stages.size, site.cycle) else fail CycleTooShort {
     cycle: site.cycle,
     required: ring.shortest_cycle(minimums, site.stages.size),
   }
 
+  var budget = Budget(site, minimums, starts)
   budget.share_out()
   Plan { site, starts: budget.starts }
+}
+
+// Retimes the same cycle, to give a movement as many of the extra seconds as the minimums allow.
+internal fn Plan.with_priority(self, movement: Size, extra: Size) -> Plan {
+  claim result.site == @site
+
+  var budget = Budget(@site, runs.minimums(@site), @starts)
+  budget.give_priority(movement, extra)
+  budget.share_out()
+  Plan { site: @site, starts: budget.starts }
 }
 
 pub data StageTiming { name: Text, start: Int, green: Int, clearance: Int }

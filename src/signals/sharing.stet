@@ -52,15 +52,25 @@ internal type Budget {
   // However the seconds are shared, they never come out of a minimum.
   claim ring.meets(@starts, @minimums, @stage_count, @cycle)
 
-// Reserves the minimums, or returns none if they don't fit.
-internal fn Budget.reserve(site: Intersection, minimums: [Need]) -> Budget? {
-  require site.stages.size > 0
+// Reserves the minimums, given any timing that keeps them.
+internal fn Budget.new(site: Intersection, minimums: [Need], starts: [Size]) -> Budget {
+  proved require ring.meets(starts, minimums, site.stages.size, site.cycle)
 
   stage_count = site.stages.size
-  starts = try ring.place(minimums, stage_count, site.cycle)
   accounts = site.movements.map(movement => movement_account(site, movement))
     + List.filled_by(stage_count, stage => stage_account(site, stage))
   Budget { cycle: site.cycle, stage_count, minimums, starts, accounts }
+}
+
+// Serves one movement before all others, with up to `extra` seconds more than it has now. The rest
+// may then only bid to keep what they have, so that none of them pays for anything but this.
+internal fn Budget.give_priority(edit self, movement: Size, extra: Size) {
+  for edit account in @accounts { account.ceiling = account.promise.green(@starts, @cycle) }
+
+  edit favored = @accounts[movement]
+  favored.promise.seconds = favored.ceiling
+  favored.ceiling += extra
+  while @accounts[movement].can_grow() { @offer_second(movement) }
 }
 
 // The stages bid last, to even out any seconds whose place makes no difference to a movement.

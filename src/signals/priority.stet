@@ -1,0 +1,72 @@
+// Works out who would pay for a longer bus green.
+
+import ./intersection { PositiveSeconds }
+import ./plan { Plan }
+
+// A movement's seconds of green in each cycle, without the extension and with it.
+pub data Change { movement: Size, before: Int, after: Int }
+
+pub data Extension {
+  asked: Int,
+  bus: Change,
+  payers: List<Change>,
+  gainers: List<Change>,  // the other movements whose green grows along with the bus's
+  plan: Plan,             // the timings with the extension
+}
+
+pub data NoSuchBus { name: Text }
+
+pub NoSuchBus is Shown {
+  fn text(self) -> Text { "there is no bus movement named \"{@name}\"" }
+}
+
+// Lengthens a bus's green within the same cycle, by `seconds` or by as much as the minimums allow.
+// Of the movements that could pay, the least loaded do.
+pub fn extend(base: Plan, bus_name: Str, seconds: PositiveSeconds) -> Extension fails NoSuchBus {
+  claim succeeds == base.site.movements.any(each => each is :bus(_) and each.name() == bus_name)
+
+  // It's a Plan for the same intersection, so it keeps the same cycle, conflicts and minimums.
+  claim if succeeds { result.plan.site == base.site }
+
+  // Nobody is left in the road when a crossing's green ends.
+  claim if succeeds {
+    every at, movement in base.site.movements {
+      if movement is :pedestrian(crossing) {
+        every green in result.plan.greens(at) { crossing.is_crossed_in(green.seconds) }
+      }
+    }
+  }
+
+  // The payers are just those who lose green.
+  claim if succeeds {
+    every movement in 0..base.site.movements.size {
+      result.payers.any(payer => payer.movement == movement)
+        == (result.plan.total_green(movement) < base.total_green(movement))
+    }
+  }
+
+  claim if succeeds {
+    every payer in result.payers {
+      payer.movement < base.site.movements.size
+        and payer.before == base.total_green(payer.movement)
+        and payer.after == result.plan.total_green(payer.movement)
+    }
+  }
+
+  bus = base.site.movements.find_where(each => each is :bus(_) and each.name() == bus_name)
+    else fail NoSuchBus { name: bus_name }
+  plan = base.with_priority(bus, seconds)
+  changes = List.filled_by(base.site.movements.size, movement => Change {
+    movement,
+    before: base.total_green(movement),
+    after: plan.total_green(movement),
+  })
+
+  Extension {
+    asked: seconds,
+    bus: changes[bus],
+    payers: changes.filter(change => change.after < change.before),
+    gainers: changes.filter(change => change.after > change.before and change.movement != bus),
+    plan,
+  }
+}

@@ -1,0 +1,80 @@
+import ./model
+import ./plan { CycleTooShort, draft }
+import ./samples { bus, car, crossing, site }
+
+fn change(movement: Size, before: Int, after: Int) -> Change { Change { movement, before, after } }
+
+// The stages' greens are 14, 28, 14 and 17 seconds.
+fn busy_corner() -> Plan {
+  movements = [
+    bus("bus", 10),
+    car("along", 200),
+    car("main", 400),
+    car("side", 200),
+    crossing("walk", 12),
+  ]
+  draft(site(93, movements, "bus along | main | side | walk"))
+}
+
+test "payers share the cost so that their loads stay level" {
+  extension = extend(busy_corner(), "bus", 9)
+  expect extension.bus == change(0, 14, 23)
+  expect extension.payers == [change(2, 28, 22), change(3, 14, 11)]
+  expect extension.gainers == [change(1, 14, 23)]
+}
+
+test "an extension stops at the others' minimums" {
+  extension = extend(busy_corner(), "bus", 3600)
+  expect extension.plan.stages().map(stage => stage.green) == [42, 7, 7, 17]
+
+  again = extend(extension.plan, "bus", 1)
+  expect again.bus == change(0, 42, 42)
+  expect again.payers.is_empty() and again.plan.stages() == extension.plan.stages()
+}
+
+test "a crossing can pay what it has above its minimum, and no more" {
+  movements = [bus("bus", 10), car("side", 900), crossing("walk", 24)]
+  extension = extend(draft(site(60, movements, "bus | side walk")), "bus", 30)
+  expect extension.payers == [change(1, 43, 27), change(2, 43, 27)]
+}
+
+test "only a bus can have priority" {
+  name = each("main", "walk", "tram")
+  expect extend(busy_corner(), name, 5) fails NoSuchBus { .. }
+}
+
+fn compare_with_model(seed: u64, seconds: PositiveSeconds) {
+  small = model.small_site(seed)
+  base = draft(small) catch CycleTooShort(_) { return }
+  safe = model.safe_timings(small, small.cycle)
+  others = safe.map(timing => model.totals(small, timing))
+  before = model.totals(small, base.stages().map(stage => stage.green))
+
+  for at, movement in small.movements {
+    if movement is not :bus(_) { continue }
+    timing = extend(base, movement.name(), seconds).plan.stages().map(stage => stage.green)
+    expect safe.has(timing)
+
+    after = model.totals(small, timing)
+    most = others.map(other => other[at]).max() else panic("the plan itself is a safe timing")
+    expect after[at] == min(before[at] + seconds, most)
+
+    // No payer could be let off, except at the cost of one that would then be at least as loaded.
+    kept = List.filled_by(after.size, each => min(before[each], after[each]))
+    for payer in 0..after.size {
+      if after[payer] >= before[payer] { continue }
+      expect not others.any(
+        other => other[at] >= after[at] and model.is_fairer_to(small, payer, kept, other)
+      )
+    }
+  }
+}
+
+test "the bus gets all that it can, at the fairest cost" (seed: u64, seconds: PositiveSeconds) {
+  compare_with_model(seed, seconds)
+}
+
+test "the model agrees on thousands of extensions" {
+  set_time_limit(120s)
+  for seed in 0..5000 { compare_with_model(u64(seed), 1 + seed % 4) }
+}
