@@ -1,0 +1,62 @@
+import server/scenarios { CommandResult, run_command }
+
+const example: [u8] = embed "../examples/high-street.json"
+const example_report: [u8] = embed "../examples/high-street.txt"
+
+fn with_tool(scene: fn()) {
+  scenarios.run(main, autostart: false, files: [("site.json", example.utf8_lossy())], scene)
+}
+
+test "the example prints its timings and who pays for the bus" with scenarios {
+  with_tool(() => {
+    expect run_command("site.json") == CommandResult { stdout: example_report.utf8_lossy() }
+    expect run_command("site.json --extend 40").stdout
+      .contains("by 40 s: there is only room for 22 s\n")
+  })
+}
+
+test "a short cycle is refused, and the required one works" with scenarios {
+  with_tool(() => {
+    expect run_command("site.json --cycle 67") == CommandResult {
+      exit_code: 1,
+      stderr: "greens: the minimums don't fit in 67 s: they require a cycle of 68 s\n",
+    }
+
+    expect run_command("site.json --cycle 68").stdout.ends_with("by 10 s: there is no room\n")
+  })
+}
+
+test "a green that wraps is shown ending in the next cycle" with scenarios {
+  input = example.utf8_lossy().replace(
+    `"Across High"], "clearance": 6}`,
+    `"Across High"], "clearance": 6}, {"name": "Early", "movements": ["High east"], "clearance": 0}`,
+  )
+  with_tool(() => {
+    expect run_command("- --cycle 69", input: input).stdout
+      .contains("High east    car         68-26     27")
+  })
+}
+
+fn expect_complaint(original: Str, changed: Str, message: Str) {
+  outcome = run_command("-", input: example.utf8_lossy().replace(original, changed))
+  expect outcome.exit_code == 2 and outcome.stdout == ""
+  expect outcome.stderr.contains(message)
+}
+
+test "bad input is explained, and prints no plan" with scenarios {
+  with_tool(() => {
+    expect_complaint(
+      `["Bus gate"]`,
+      `["Bus gate", "High east"]`,
+      `"High east" and "Bus gate" conflict`,
+    )
+    expect_complaint("15.5", "-1", `"movements[5].length": must be 0.01 to 1000`)
+    expect_complaint(`"clearance": 4`, `"clearance": 4.5`, "must be a whole number")
+    expect_complaint(`"length": 9`, `"length": 9, "walking_sped": 1`, "isn't allowed here")
+    expect_complaint("1700", "0", "lane_capacity")
+    expect run_command("-", input: `{"cycle": 90, "movements": [], "stages": []}`).stderr
+      .contains("conflicts")
+    expect run_command("missing.json").exit_code == 2
+    expect run_command("site.json --cycle 0").exit_code == 2
+  })
+}
