@@ -18,8 +18,13 @@ internal fn solve(inequalities: [Inequality], bounds: [Bounds]) -> List<Size>? {
       region.size,
       unknown => region[unknown].low + numerators[unknown] / tableau.denominator,
     )
-    fractional =
-      numerators.find_where(numerator => numerator % tableau.denominator != 0) else return floors
+
+    // Splitting the widest range keeps the search from creeping along one unknown a step at a time.
+    fractional = List<Size>
+        .filled_by(region.size, unknown => unknown)
+        .filter(unknown => numerators[unknown] % tableau.denominator != 0)
+        .max_by(unknown => region[unknown].high - region[unknown].low)
+      else return floors
 
     var below = copy region, above = copy region
     below[fractional].high = floors[fractional]

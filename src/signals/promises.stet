@@ -23,25 +23,22 @@ internal fn split(
   }
 
   all = minimums.map(need => Promise { spans: [need.span], seconds: need.seconds }) + promises
-  bounds = List.filled_by(stage_count, stage => Bounds {
-    low: 0,
-    high: if stage == 0 { 0 } else { cycle },
-  })
+  var rules = all.map(promise => promise.on_lengths(stage_count))
+  rules.push(Inequality { weights: List.filled(stage_count, -1), least: -cycle })
+  lengths = try inequalities.solve(rules, List.filled(stage_count, Bounds { low: 0, high: cycle }))
 
-  starts = try inequalities.solve(all.map(promise => promise.on_starts(stage_count, cycle)), bounds)
+  // If the stages don't fill the cycle, this leaves the rest to the last of them.
+  starts = List<Size>.filled_by(stage_count, stage => lengths[..stage].sum())
   promises.flat_map(promise => promise.spans.map(span => Need {
     span,
     seconds: span.green(starts, cycle),
   }))
 }
 
-// Restates the promise with the stages' starts as the unknowns.
-fn Promise.on_starts(self, stage_count: Size, cycle: Size) -> Inequality {
-  var weights = List.filled(stage_count, 0)
-  for span in @spans {
-    weights[span.until] += 1
-    weights[span.from] -= 1
+// Restates the promise with each stage's length, green and clearance together, as an unknown.
+fn Promise.on_lengths(self, stage_count: Size) -> Inequality {
+  Inequality {
+    weights: List.filled_by(stage_count, stage => @spans.count(span => span.has(stage))),
+    least: @seconds + @spans.sum(span => span.clearance),
   }
-
-  Inequality { weights, least: @seconds - @green(List<Size>.filled(stage_count, 0), cycle) }
 }

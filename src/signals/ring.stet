@@ -24,7 +24,7 @@ internal spec fn Span.length(self, starts: [Size], cycle: Int) -> Int {
   if @from < @until { closes - opens } else { (cycle - opens) + closes }
 }
 
-internal spec fn Span.has(self, stage: Int) -> Bool {
+internal fn Span.has(self, stage: Int) -> Bool {
   if @from < @until { @from <= stage < @until } else { stage >= @from or stage < @until }
 }
 
@@ -45,6 +45,7 @@ internal fn place(needs: [Need], stage_count: Size, cycle: Size) -> List<Size>? 
   }
 
   var starts = List<Size>.filled(stage_count, 0)
+  var at: Size = 0
   loop {
     invariant starts.size == stage_count and starts[0] == 0
     invariant every start in starts { start <= cycle }
@@ -58,12 +59,25 @@ internal fn place(needs: [Need], stage_count: Size, cycle: Size) -> List<Size>? 
 
     decreases starts.sum(start => cycle - start)
 
-    unmet =
-      needs.first_where(need => need.span.green(starts, cycle) < need.seconds) else return starts
+    at = find_unmet(needs, at, starts, cycle) else return starts
+    unmet = needs[at]
     delayed = starts[unmet.span.until] + unmet.seconds - unmet.span.green(starts, cycle)
     if unmet.span.until == 0 or delayed > cycle { return none }
     starts[unmet.span.until] = delayed
   }
+}
+
+// Carries on from `from`, so that the needs are swept in turn and not rescanned after each delay.
+fn find_unmet(needs: [Need], from: Size, starts: [Size], cycle: Size) -> Size? {
+  if needs[from..].find_where(need => need.is_unmet(starts, cycle)) is some(skipped) {
+    return from + skipped
+  }
+
+  needs.find_where(need => need.is_unmet(starts, cycle))
+}
+
+fn Need.is_unmet(self, starts: [Size], cycle: Size) -> Bool {
+  @span.green(starts, cycle) < @seconds
 }
 
 internal fn shortest_cycle(needs: [Need], stage_count: Size) -> Size {
