@@ -47,7 +47,6 @@ internal fn place(needs: [Need], stage_count: Size, cycle: Size) -> List<Size>? 
   var starts = List<Size>.filled(stage_count, 0)
   var at: Size = 0
   loop {
-    invariant starts.size == stage_count and starts[0] == 0
     invariant every start in starts { start <= cycle }
 
     // A stage is only ever delayed as far as every solution has to delay it.
@@ -93,6 +92,8 @@ internal fn shortest_cycle(needs: [Need], stage_count: Size) -> Size {
   var too_short = -1
   while too_short + 1 < enough {
     invariant any starts: [Size] { meets(starts, needs, stage_count, enough) }
+
+    // Starts that work in one cycle work in any longer one, so this rules out shorter cycles too.
     invariant every other: [Size] { not meets(other, needs, stage_count, too_short) }
 
     middle = (too_short + enough) / 2

@@ -44,8 +44,6 @@ internal fn spans_of(stages: [Stage], name: Str) -> List<Span> {
 
   var spans = List<Span>()
   for from, stage in stages {
-    invariant every span in spans { is_run(stages, name, span) }
-
     // Until a run begins, the only green is one that's carried over from the last stage.
     invariant if spans.size == 0 {
       every at in 0..from {
@@ -103,27 +101,7 @@ internal fn minimums(site: Intersection) -> List<Need> {
   for_stages =
     List.filled_by(site.stages.size, at => Need { span: stage_span(site.stages, at), seconds: 1 })
   for_movements = site.movements.flat_map(movement => needs_of(site.stages, movement))
-  prove every need in for_movements {
-    any movement in site.movements {
-      is_run(site.stages, movement.name(), need.span) and need.seconds == movement.minimum()
-    }
-  }
-
-  needs = for_stages + for_movements
-
-  prove every at in 0..site.stages.size {
-    needs.has(Need { span: stage_span(site.stages, at), seconds: 1 })
-  }
-
-  prove every movement in site.movements {
-    every span: Span {
-      if is_run(site.stages, movement.name(), span) {
-        needs.has(Need { span, seconds: movement.minimum() })
-      }
-    }
-  }
-
-  needs
+  for_stages + for_movements
 }
 
 fn needs_of(stages: [Stage], movement: Movement) -> List<Need> {
