@@ -18,3 +18,17 @@
    is the shortest that works.
 5. Spare seconds go to the most overloaded movements.
 6. Every movement that loses green to a bus is reported, with what it loses.
+
+## Other rules
+- Every stage gets at least 1 second of green. A stage with no movements is all red.
+- A movement that's in every stage is never stopped. The cycle still has to cover its minimum.
+- Loads use the green as it's shown, with nothing taken off for starting up or added for amber.
+- Without an extension, a bus competes by its load, as a car does.
+- A crossing has no load. It gets more than its minimum only where that costs no vehicle anything,
+  and an extension may take that surplus back.
+- Between equal loads, the shorter green gets the second, and then the movement that's listed first.
+- Seconds whose place makes no difference to any movement go to even out the stages.
+- An extension retimes the cycle, so the bus's green may start earlier as well as end later. If
+  there's room for only part of it, that part is granted, and the report says so.
+- Movements that run together pay the same seconds, so payments can add up to more than the bus gains.
+- An unknown field in the file is refused, so that a misspelled setting can't fall back on a default.
