@@ -2,7 +2,7 @@
 // second. A timing is a green time for each stage.
 
 import random
-import ./intersection { Crossing, Intersection, Movement, Stage, Traffic }
+import ./intersection { Crossing, Intersection, Meters, MetersPerSecond, Movement, Stage, Traffic }
 
 // An intersection that's small enough to search. Its movements may be in any set of stages.
 pub fn small_site(seed: u64) -> Intersection {
@@ -21,28 +21,52 @@ pub fn small_site(seed: u64) -> Intersection {
       if stage == home or rng.below(4) == 0 { stages[stage].movements.push(name) }
     }
 
-    traffic = Traffic {
-      name,
-      count: 100 * rng.below(9),
-      lane_capacity: 900,
-      lanes: 1 + rng.below(2),
-      minimum: 1 + rng.below(4),
-    }
-
     movements.push(match rng.below(3) {
-      0 => :car(traffic)
-      1 => :bus(traffic)
-      else => :pedestrian(Crossing { name, length: 1.5, step_off: rng.below(5) })
+      0 => :car(draw_traffic(edit rng, name))
+      1 => :bus(draw_traffic(edit rng, name))
+      else => :pedestrian(draw_crossing(edit rng, name))
     })
   }
 
+  var conflicts = List<(Text, Text)>()
+  for one in movements.map(movement => "{movement.name()}") {
+    for other in movements.map(movement => "{movement.name()}") {
+      are_apart = not stages.any(stage => stage.movements.has(one) and stage.movements.has(other))
+      if are_apart and rng.below(2) == 0 { conflicts.push((one, other)) }
+    }
+  }
+
   cycle = stages.sum(stage => stage.clearance + 1) + rng.below(13)
-  Intersection { cycle, movements, conflicts: [], stages }
+  Intersection { cycle, movements, conflicts, stages }
+}
+
+// Most of the numbers are round, so that loads often tie or come to exactly 100%.
+fn draw_traffic(edit rng: random.Rng, name: Str) -> Traffic {
+  is_round = rng.below(4) > 0
+  Traffic {
+    name,
+    count: if is_round { 100 * rng.below(9) } else { rng.below(2000) },
+    lane_capacity: if is_round { 300 * (1 + rng.below(6)) } else { 1 + rng.below(2000) },
+    lanes: 1 + rng.below(3),
+    minimum: 1 + rng.below(4),
+  }
+}
+
+// The walk takes up to 3 seconds, and often a whole number of them.
+fn draw_crossing(edit rng: random.Rng, name: Str) -> Crossing {
+  speed = 10 + rng.below(191)
+  length = if rng.below(3) == 0 { speed * (1 + rng.below(3)) } else { 1 + rng.below(3 * speed) }
+  Crossing {
+    name,
+    length: Meters.units(length),
+    walking_speed: MetersPerSecond.units(speed),
+    step_off: rng.below(5),
+  }
 }
 
 // Whether the movement is green, for each second of the cycle.
 pub fn lights(site: Intersection, timing: [Int], movement: Size) -> List<Bool> {
-  is_in = site.stages.map(stage => stage.movements.has("m{movement}"))
+  is_in = site.stages.map(stage => stage.movements.has(site.movements[movement].name()))
   var seconds = List<Bool>()
   for at, stage in site.stages {
     seconds.grow_by(timing[at], is_in[at])
@@ -50,6 +74,15 @@ pub fn lights(site: Intersection, timing: [Int], movement: Size) -> List<Bool> {
   }
 
   seconds
+}
+
+pub fn are_green_together(site: Intersection, timing: [Int], one: Size, other: Size) -> Bool {
+  others = lights(site, timing, other)
+  for second, is_green in lights(site, timing, one) {
+    if is_green and others[second] { return true }
+  }
+
+  false
 }
 
 // Each movement's seconds of green.

@@ -1,3 +1,4 @@
+import ./intersection { Movement, Traffic }
 import ./model
 import ./samples { car, crossing, site }
 
@@ -35,8 +36,23 @@ test "a crossing that's green twice gets its whole minimum both times" {
     == [green(0, 17), green(34, 17)]
 }
 
-fn compare_with_model(seed: u64) {
-  small = model.small_site(seed)
+test "a conflict is refused just when the two would be green together" (seed: u64) {
+  small = Intersection { ..model.small_site(seed), cycle: 60 }
+  timing = List.filled(small.stages.size, 1)
+  for one, first in small.movements {
+    for other, second in small.movements {
+      var listed = copy small
+      listed.conflicts.insert(small.conflicts.size / 2, (first.name(), second.name()))
+      if model.are_green_together(small, timing, one, other) {
+        expect draft(listed) fails Mistake.conflict(_, _, _) | Mistake.conflicts_with_itself(_)
+      } else {
+        expect draft(listed).stages() == draft(small).stages()
+      }
+    }
+  }
+}
+
+fn compare_with_model(small: Intersection) {
   safe = model.safe_timings(small, small.cycle)
   plan = draft(small) catch CycleTooShort(refusal) {
     expect safe.is_empty()
@@ -63,14 +79,22 @@ fn compare_with_model(seed: u64) {
 }
 
 test "no timing that keeps the minimums is fairer than the plan" (seed: u64) {
-  compare_with_model(seed)
+  compare_with_model(model.small_site(seed))
 }
 
 test "a case that was unfair when seconds couldn't move between a movement's greens" {
-  compare_with_model(19)
+  movements: List<Movement> = [
+    :car(Traffic { name: "a", count: 500, lane_capacity: 900, minimum: 3 }),
+    :bus(Traffic { name: "b", count: 300, lane_capacity: 900, lanes: 2, minimum: 2 }),
+    :car(Traffic { name: "c", count: 600, lane_capacity: 900, minimum: 1 }),
+    :car(Traffic { name: "d", count: 600, lane_capacity: 900, lanes: 2, minimum: 4 }),
+  ]
+  var small = site(16, movements, "c | a b c | b d | a b c d")
+  for at, clearance in [1, 0, 1, 2] { small.stages[at].clearance = clearance }
+  compare_with_model(small)
 }
 
 test "the model agrees on thousands of intersections" {
   set_time_limit(120s)
-  for seed in 0..3000 { compare_with_model(u64(seed)) }
+  for seed in 0..3000 { compare_with_model(model.small_site(u64(seed))) }
 }
