@@ -140,6 +140,22 @@ pub fn load(site: Intersection, movement: Size, green: Int) -> F64 {
   }
 }
 
+// The least whole percentage of what the green can pass that covers the arrivals.
+pub fn load_percent(site: Intersection, movement: Size, green: Int) -> Int? {
+  match site.movements[movement] {
+    :car(traffic) | :bus(traffic) => {
+      var percent = 0
+      while percent * traffic.lanes * traffic.lane_capacity * green
+          < 100 * traffic.count * site.cycle {
+        percent += 1
+      }
+
+      percent
+    }
+    :pedestrian(_) => none
+  }
+}
+
 // Whether `other` gives the movement more green, and all who pay are still less loaded than it was.
 pub fn is_fairer_to(site: Intersection, movement: Size, greens: [Int], other: [Int]) -> Bool {
   for payer, green in other {

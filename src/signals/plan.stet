@@ -1,7 +1,7 @@
 // Drafts a timing plan for an intersection.
 
 import ./sharing { Budget }
-import ./intersection { Intersection, Mistake }
+import ./intersection { Intersection, Mistake, Traffic }
 import ./ring { Span }
 import ./runs { keeps_minimums }
 
@@ -92,17 +92,33 @@ pub fn Plan.greens(self, movement: Size) -> List<Green> {
 }
 
 pub fn Plan.total_green(self, movement: Size) -> Int {
+  claim result == @greens(movement).sum(green => green.seconds)
+
   @greens(movement).sum(green => green.seconds)
 }
 
 // Arrivals as a percentage of what the green can pass, or none for a crossing. It's rounded up, so
 // that it's over 100 just when the queue keeps growing.
 pub fn Plan.load_percent(self, movement: Size) -> Int? {
+  claim match @site.movements[movement] {
+    :car(traffic) | :bus(traffic) =>
+      result is some(percent) and is_load(percent, traffic, @total_green(movement), @site.cycle)
+    :pedestrian(_) => result is none
+  }
+
   match @site.movements[movement] {
     :car(traffic) | :bus(traffic) =>
       (100 * traffic.count * @site.cycle).ceil_div(traffic.capacity() * @total_green(movement))
     :pedestrian(_) => none
   }
+}
+
+// `percent` is rounded up, so a queue that keeps growing is never shown as 100% or less.
+pub spec fn is_load(percent: Int, traffic: Traffic, green: Int, cycle: Int) -> Bool {
+  arriving = traffic.count * cycle
+  leaving = traffic.lanes * traffic.lane_capacity * green
+  (percent - 1) * leaving < 100 * arriving <= percent * leaving
+    and (percent > 100) == (arriving > leaving)
 }
 
 pub spec fn Green.covers(self, second: Int, cycle: Int) -> Bool {

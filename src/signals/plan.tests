@@ -74,6 +74,7 @@ fn compare_with_model(small: Intersection) {
 
     expect reported == model.lights(small, timing, movement)
     expect plan.total_green(movement) == greens[movement]
+    expect plan.load_percent(movement) == model.load_percent(small, movement, greens[movement])
     expect not others.any(other => model.is_fairer_to(small, movement, greens, other))
   }
 }

@@ -26,6 +26,7 @@ test "a spanning movement takes its seconds in the stage where they also help an
 test "both greens of a movement count toward its load" {
   movements = [car("twice", 500), car("a", 400), car("b", 100), car("c", 100), car("d", 100)]
   expect stage_greens(90, movements, "twice a | b | twice c | d") == [40, 10, 10, 10]
+  expect draft(site(90, movements, "twice a | b | twice c | d")).load_percent(0) == 50
 }
 
 test "a tie goes to the shorter green, and then to the movement that's listed first" {
