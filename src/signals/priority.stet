@@ -6,6 +6,20 @@ import ./plan { Plan }
 // A movement's seconds of green in each cycle, without the extension and with it.
 pub data Change { movement: Size, before: Int, after: Int }
 
+pub spec fn Change.is_between(self, base: Plan, extended: Plan) -> Bool {
+  @movement < base.site.movements.size
+    and @movement < extended.site.movements.size
+    and @before == base.total_green(@movement)
+    and @after == extended.total_green(@movement)
+}
+
+// The movements come in the intersection's order, and none comes twice.
+pub spec fn is_in_order(changes: [Change]) -> Bool {
+  every later in 0..changes.size {
+    every earlier in 0..later { changes[earlier].movement < changes[later].movement }
+  }
+}
+
 pub data Extension {
   asked: Int,
   bus: Change,
@@ -37,7 +51,14 @@ pub fn extend(base: Plan, bus_name: Str, seconds: PositiveSeconds) -> Extension 
     }
   }
 
-  // The payers are just those who lose green.
+  claim if succeeds {
+    result.asked == seconds
+      and result.bus.is_between(base, result.plan)
+      and base.site.movements[result.bus.movement] is :bus(traffic)
+      and traffic.name == bus_name
+  }
+
+  // The payers are just those who lose green, and the gainers are all the others who gain some.
   claim if succeeds {
     every movement in 0..base.site.movements.size {
       result.payers.any(payer => payer.movement == movement)
@@ -46,12 +67,22 @@ pub fn extend(base: Plan, bus_name: Str, seconds: PositiveSeconds) -> Extension 
   }
 
   claim if succeeds {
-    every payer in result.payers {
-      payer.movement < base.site.movements.size
-        and payer.before == base.total_green(payer.movement)
-        and payer.after == result.plan.total_green(payer.movement)
+    every movement in 0..base.site.movements.size {
+      result.gainers.any(gainer => gainer.movement == movement)
+        == (result.plan.total_green(movement) > base.total_green(movement)
+          and movement != result.bus.movement)
     }
   }
+
+  claim if succeeds {
+    every payer in result.payers { payer.is_between(base, result.plan) }
+  }
+
+  claim if succeeds {
+    every gainer in result.gainers { gainer.is_between(base, result.plan) }
+  }
+
+  claim if succeeds { is_in_order(result.payers) and is_in_order(result.gainers) }
 
   bus = base.site.movements.find_where(each => each is :bus(_) and each.name() == bus_name)
     else fail NoSuchBus { name: bus_name }

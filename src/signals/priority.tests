@@ -23,6 +23,14 @@ test "payers share the cost so that their loads stay level" {
   expect extension.gainers == [change(1, 14, 23)]
 }
 
+test "a gainer is reported wherever it's listed" {
+  movements = [car("before", 200), bus("bus", 10), car("after", 100), car("side", 200)]
+  extension = extend(draft(site(60, movements, "before bus after | side")), "bus", 5)
+  expect extension.bus == change(1, 25, 30)
+  expect extension.gainers == [change(0, 25, 30), change(2, 25, 30)]
+  expect extension.payers == [change(3, 25, 20)]
+}
+
 test "an extension stops at the others' minimums" {
   extension = extend(busy_corner(), "bus", 3600)
   expect extension.plan.stages().map(stage => stage.green) == [42, 7, 7, 17]
@@ -52,10 +60,17 @@ fn compare_with_model(seed: u64, seconds: PositiveSeconds) {
 
   for at, movement in small.movements {
     if movement is not :bus(_) { continue }
-    timing = extend(base, movement.name(), seconds).plan.stages().map(stage => stage.green)
+    extension = extend(base, movement.name(), seconds)
+    timing = extension.plan.stages().map(stage => stage.green)
     expect safe.has(timing)
 
     after = model.totals(small, timing)
+    changes = List.filled_by(after.size, each => change(each, before[each], after[each]))
+    expect extension.bus == changes[at]
+    expect extension.payers == changes.filter(each => each.after < each.before)
+    expect extension.gainers
+      == changes.filter(each => each.after > each.before and each.movement != at)
+
     most = others.map(other => other[at]).max() else panic("the plan itself is a safe timing")
     expect after[at] == min(before[at] + seconds, most)
 
