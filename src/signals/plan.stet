@@ -1,5 +1,7 @@
 // Drafts a timing plan for an intersection.
 
+part controller, controller_lemmas
+
 import ./sharing { Budget }
 import ./intersection { Intersection, Mistake, Traffic }
 import ./ring { Span }
@@ -59,7 +61,16 @@ pub fn Plan.stages(self) -> List<StageTiming> {
   claim result.sum(stage => stage.green + stage.clearance) == @site.cycle
   claim result.size == @site.stages.size
   claim every at, stage in result {
-    stage.green >= 1 and stage.clearance == @site.stages[at].clearance
+    stage.name == @site.stages[at].name
+      and stage.green >= 1
+      and stage.clearance == @site.stages[at].clearance
+  }
+
+  // Each stage starts as the clearance before it ends, and the last one ends with the cycle.
+  claim result[0].start == 0
+  claim every at, stage in result { stage.start == @starts[at] }
+  claim every at, stage in result {
+    stage.start + stage.green + stage.clearance == (result.get(at + 1)?.start else @site.cycle)
   }
 
   var timings = List<StageTiming>()
@@ -87,8 +98,11 @@ pub fn Plan.greens(self, movement: Size) -> List<Green> {
   claim result.size > 0
   claim every green in result { green.seconds >= @site.movements[movement].minimum() }
 
-  runs.spans_of(@site.stages, @site.movements[movement].name())
-    .map(span => Green { start: @starts[span.from], seconds: span.green(@starts, @site.cycle) })
+  runs.spans_of(@site.stages, @site.movements[movement].name()).map(span => @green_of(span))
+}
+
+fn Plan.green_of(self, span: Span) -> Green {
+  Green { start: @starts[span.from], seconds: span.green(@starts, @site.cycle) }
 }
 
 pub fn Plan.total_green(self, movement: Size) -> Int {
@@ -119,39 +133,4 @@ pub spec fn is_load(percent: Int, traffic: Traffic, green: Int, cycle: Int) -> B
   leaving = traffic.lanes * traffic.lane_capacity * green
   (percent - 1) * leaving < 100 * arriving <= percent * leaving
     and (percent > 100) == (arriving > leaving)
-}
-
-pub spec fn Green.covers(self, second: Int, cycle: Int) -> Bool {
-  @start <= second < @start + @seconds or second + cycle < @start + @seconds
-}
-
-pub proof fn conflicting_movements_are_never_green_together(
-  plan: Plan,
-  one: Size,
-  other: Size,
-  second: Int,
-) {
-  require one < plan.site.movements.size, other < plan.site.movements.size
-  require plan.site.conflicts.any(
-    pair => pair.0 == plan.site.movements[one].name()
-      and pair.1 == plan.site.movements[other].name()
-  )
-  require 0 <= second < plan.site.cycle
-  claim not (plan.greens(one).any(green => green.covers(second, plan.site.cycle))
-    and plan.greens(other).any(green => green.covers(second, plan.site.cycle)))
-
-  stages = plan.site.stages
-  (name, other_name) = (plan.site.movements[one].name(), plan.site.movements[other].name())
-  prove every at in 1..stages.size { plan.starts[at - 1] <= plan.starts[at] } by {
-    prove runs.stage_span(stages, at - 1).length(plan.starts, plan.site.cycle) >= 1
-  }
-
-  prove plan.starts.is_sorted()
-
-  // If two runs overlapped, one would hold the stage in which the other begins.
-  prove every a: Span, b: Span {
-    if runs.is_run(stages, name, a) and runs.is_run(stages, other_name, b) {
-      not a.has(b.from) and not b.has(a.from)
-    }
-  }
 }

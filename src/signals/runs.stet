@@ -31,6 +31,28 @@ internal spec fn is_run(stages: [Stage], name: Str, span: Span) -> Bool {
     }
 }
 
+// The run that a movement's stage is part of.
+internal spec fn run_through(stages: [Stage], name: Str, at: Size) -> Span {
+  require at < stages.size and stages[at].serves(name)
+  claim is_run(stages, name, result) and result.has(at)
+
+  first_red = stages.find_where(stage => not stage.serves(name))
+    else return Span { from: 0, until: 0, clearance: 0 }
+  last_red = stages.find_last_where(stage => not stage.serves(name)) else first_red
+  red_before = stages[..at].find_last_where(stage => not stage.serves(name)) else last_red
+  until = if stages[at..].find_where(stage => not stage.serves(name)) is some(count) {
+    at + count
+  } else {
+    first_red
+  }
+
+  Span {
+    from: next_stage(red_before, stages.size),
+    until,
+    clearance: stages[previous_stage(until, stages.size)].clearance,
+  }
+}
+
 internal fn spans_of(stages: [Stage], name: Str) -> List<Span> {
   require stages.size > 0
   claim every span in result { is_run(stages, name, span) }
