@@ -22,6 +22,10 @@ pub spec fn is_in(site: Intersection, stage: Int, name: Str) -> Bool {
   0 <= stage < site.stages.size and any listed in site.stages[stage].movements { listed == name }
 }
 
+pub spec fn Green.fits_in(self, cycle: Int) -> Bool {
+  0 <= @start < cycle and 0 < @seconds <= cycle
+}
+
 pub spec fn Green.covers(self, second: Int, cycle: Int) -> Bool {
   @start <= second < @start + @seconds or second + cycle < @start + @seconds
 }
@@ -41,16 +45,9 @@ pub proof fn conflicting_movements_are_never_green_together(
   claim not (plan.greens(one).any(green => green.covers(second, plan.site.cycle))
     and plan.greens(other).any(green => green.covers(second, plan.site.cycle)))
 
-  stages = plan.site.stages
-  (name, other_name) = (plan.site.movements[one].name(), plan.site.movements[other].name())
-  stages_are_in_order(plan)
-
-  // If two runs overlapped, one would hold the stage in which the other begins.
-  prove every a: Span, b: Span {
-    if runs.is_run(stages, name, a) and runs.is_run(stages, other_name, b) {
-      not a.has(b.from) and not b.has(a.from)
-    }
-  }
+  greens_match_the_table(plan, one, second)
+  greens_match_the_table(plan, other, second)
+  one_row_holds(plan, second)
 }
 
 // A movement's reported greens are just the seconds in which the controller shows it green.
@@ -76,4 +73,62 @@ pub proof fn greens_match_the_table(plan: Plan, movement: Size, second: Int) {
   if stages[at].serves(name) {
     prove runs.spans_of(stages, name).has(runs.run_through(stages, name, at))
   }
+}
+
+pub proof fn the_table_never_shows_a_conflict(plan: Plan, one: Text, other: Text, second: Int) {
+  require plan.site.conflicts.has((one, other)), 0 <= second < plan.site.cycle
+  claim not (shows_green(plan.site, plan.stages(), one, second)
+    and shows_green(plan.site, plan.stages(), other, second))
+
+  one_row_holds(plan, second)
+}
+
+// Once the controller turns a movement green, it keeps it green for the whole of its minimum.
+pub proof fn the_table_keeps_every_minimum(plan: Plan, movement: Size, second: Int, later: Int) {
+  spec (site, rows) = (plan.site, plan.stages())
+
+  require movement < site.movements.size, 0 <= second < site.cycle
+
+  spec name = site.movements[movement].name()
+
+  require shows_green(site, rows, name, second)
+  require not shows_green(site, rows, name, within_cycle(second - 1, site.cycle))
+  require 0 <= later < site.movements[movement].minimum()
+
+  claim shows_green(site, rows, name, within_cycle(second + later, site.cycle))
+
+  greens_match_the_table(plan, movement, second)
+  greens_match_the_table(plan, movement, within_cycle(second - 1, site.cycle))
+  prove later < site.cycle
+  greens_match_the_table(plan, movement, within_cycle(second + later, site.cycle))
+}
+
+// For a second that may be in the cycle before, or the one after.
+pub spec fn within_cycle(second: Int, cycle: Int) -> Int {
+  if second < 0 { second + cycle } else if second >= cycle { second - cycle } else { second }
+}
+
+// The total, from which loads and payments are worked out, counts each green second once.
+pub proof fn total_green_matches_the_table(plan: Plan, movement: Size) {
+  require movement < plan.site.movements.size
+
+  spec (site, rows, name) = (plan.site, plan.stages(), plan.site.movements[movement].name())
+  claim if plan.total_green(movement) returns total {
+    total == range_list(0, site.cycle).count(second => shows_green(site, rows, name, second))
+  }
+
+  greens = plan.greens(movement)
+  greens_are_apart(plan, movement)
+  count_covered(greens, site.cycle)
+  prove every second in 0..site.cycle {
+    greens.any(green => green.covers(second, site.cycle)) == shows_green(site, rows, name, second)
+  } by {
+    greens_match_the_table(plan, movement, second)
+  }
+
+  count_same(
+    range_list(0, site.cycle),
+    second => greens.any(green => green.covers(second, site.cycle)),
+    second => shows_green(site, rows, name, second),
+  )
 }

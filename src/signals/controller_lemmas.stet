@@ -45,3 +45,55 @@ proof fn run_covers(plan: Plan, name: Str, span: Span, second: Int) {
 
   stages_are_in_order(plan)
 }
+
+spec fn are_apart(greens: [Green], cycle: Int) -> Bool {
+  every later in 0..greens.size {
+    every earlier in 0..later {
+      greens[earlier].start + greens[earlier].seconds <= greens[later].start
+        and greens[later].start + greens[later].seconds <= greens[earlier].start + cycle
+    }
+  }
+}
+
+proof fn greens_are_apart(plan: Plan, movement: Size) {
+  require movement < plan.site.movements.size
+  claim are_apart(plan.greens(movement), plan.site.cycle)
+
+  stages_are_in_order(plan)
+  (stages, name) = (plan.site.stages, plan.site.movements[movement].name())
+  prove every a: Span, b: Span {
+    if runs.is_run(stages, name, a) and runs.is_run(stages, name, b) and a.from < b.from {
+      plan.green_of(a).start + plan.green_of(a).seconds <= plan.green_of(b).start
+        and plan.green_of(b).start + plan.green_of(b).seconds
+          <= plan.green_of(a).start + plan.site.cycle
+    }
+  } by {
+    prove not a.has(b.from - 1)
+    prove not b.has(if a.from > 0 { a.from - 1 } else { stages.size - 1 })
+  }
+}
+
+proof fn count_one(green: Green, cycle: Int, until: Int) {
+  require green.fits_in(cycle), 0 <= until <= cycle
+  claim range_list(0, until).count(second => green.covers(second, cycle))
+    == max(min(until, green.start + green.seconds) - green.start, 0)
+      + max(min(until, green.start + green.seconds - cycle), 0)
+
+  if until > 0 { count_one(green, cycle, until - 1) }
+}
+
+proof fn count_covered(greens: [Green], cycle: Int) {
+  require cycle > 0, are_apart(greens, cycle), every green in greens { green.fits_in(cycle) }
+  claim range_list(0, cycle).count(second => greens.any(green => green.covers(second, cycle)))
+    == greens.sum(green => green.seconds)
+
+  if greens.last() is some(last) {
+    rest = greens[..greens.size - 1]
+    count_covered(rest, cycle)
+    count_one(last, cycle, cycle)
+    prove every second in 0..cycle {
+      Int(greens.any(green => green.covers(second, cycle)))
+        == Int(rest.any(green => green.covers(second, cycle))) + Int(last.covers(second, cycle))
+    }
+  }
+}

@@ -97,6 +97,7 @@ pub fn Plan.greens(self, movement: Size) -> List<Green> {
   require movement < @site.movements.size
   claim result.size > 0
   claim every green in result { green.seconds >= @site.movements[movement].minimum() }
+  claim every green in result { green.fits_in(@site.cycle) } by { stages_are_in_order(self) }
 
   runs.spans_of(@site.stages, @site.movements[movement].name()).map(span => @green_of(span))
 }
@@ -106,8 +107,6 @@ fn Plan.green_of(self, span: Span) -> Green {
 }
 
 pub fn Plan.total_green(self, movement: Size) -> Int {
-  claim result == @greens(movement).sum(green => green.seconds)
-
   @greens(movement).sum(green => green.seconds)
 }
 

@@ -61,6 +61,10 @@ internal fn spans_of(stages: [Stage], name: Str) -> List<Span> {
     if is_run(stages, name, span) { result.has(span) }
   }
 
+  claim every later in 0..result.size {
+    every earlier in 0..later { result[earlier].from < result[later].from }
+  }
+
   first_red = stages.find_where(stage => not stage.serves(name))
     else return [Span { from: 0, until: 0, clearance: 0 }]
 
@@ -76,6 +80,8 @@ internal fn spans_of(stages: [Stage], name: Str) -> List<Span> {
     invariant every span: Span {
       if is_run(stages, name, span) and span.from < from { spans.has(span) }
     }
+
+    invariant every span in spans { span.from < from }
 
     if not stage.serves(name) or stages[previous_stage(from, stages.size)].serves(name) { continue }
     until = if stages[from..].find_where(later => not later.serves(name)) is some(count) {
