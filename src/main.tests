@@ -43,6 +43,44 @@ fn expect_complaint(original: Str, changed: Str, message: Str) {
   expect outcome.stderr.contains(message)
 }
 
+test "each mistake is told in words" with scenarios {
+  with_tool(() => {
+    expect_complaint(
+      `"name": "High west"`,
+      `"name": "High east"`,
+      `two movements are named "High east"`,
+    )
+    expect_complaint(`"name": "Turn"`, `"name": "Bus"`, `two stages are named "Bus"`)
+    expect_complaint(
+      `["High turn", "High west"]`,
+      `["High turn", "high west"]`,
+      `there is no movement named "high west"`,
+    )
+    expect_complaint(`["Bus gate"]`, `[]`, `"Bus gate" isn't in any stage`)
+    expect_complaint(
+      `["High turn", "High west"]`,
+      `["High turn", "High turn"]`,
+      `"High turn" is said to conflict with itself`,
+    )
+    expect run_command("-", input: `{"cycle": 90, "movements": [], "conflicts": [], "stages": []}`)
+      == CommandResult { exit_code: 2, stderr: "greens: there are no stages\n" }
+  })
+}
+
+// If any of these were read leniently, a conflict or part of a crossing would be dropped.
+test "input that can't be taken as it's written is refused" with scenarios {
+  with_tool(() => {
+    expect_complaint(`"stages"`, `"conflicts": [], "stages"`, "appears twice")
+    expect_complaint(
+      `["High turn", "High west"]`,
+      `["High turn", "High west", "High east"]`,
+      "wrong number of items",
+    )
+    expect_complaint("15.5", "15.601", "at most 2 digits after the point")
+    expect_complaint(`"length": 9`, `"length": 9, "minimum": 30`, "isn't allowed here")
+  })
+}
+
 test "bad input is explained, and prints no plan" with scenarios {
   with_tool(() => {
     expect_complaint(

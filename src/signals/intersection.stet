@@ -101,9 +101,10 @@ pub Mistake is Shown {
   }
 }
 
-// Every movement has a stage, and no stage has two that conflict.
+// The names are clear, every movement has a stage, and no stage has two that conflict.
 pub spec fn Intersection.is_sound(self) -> Bool {
   @stages.size > 0
+    and @has_clear_names()
     and (every movement in @movements {
       any stage in @stages { stage.serves(movement.name()) }
     })
@@ -112,9 +113,27 @@ pub spec fn Intersection.is_sound(self) -> Bool {
     }
 }
 
+// No name is given twice, and every one that's used is a movement's.
+pub spec fn Intersection.has_clear_names(self) -> Bool {
+  (every later, movement in @movements {
+    every earlier in 0..later { @movements[earlier].name() != movement.name() }
+  })
+    and (every later, stage in @stages {
+      every earlier in 0..later { @stages[earlier].name != stage.name }
+    })
+    and (every stage in @stages {
+      every name in stage.movements { @has_movement(name) }
+    })
+    and every pair in @conflicts { @has_movement(pair.0) and @has_movement(pair.1) }
+}
+
+pub spec fn Intersection.has_movement(self, name: Str) -> Bool {
+  any movement in @movements { movement.name() == name }
+}
+
 // Fails with the first mistake that it finds.
 pub fn Intersection.check(self) fails Mistake {
-  claim if succeeds { @is_sound() }
+  claim succeeds == @is_sound()
 
   if @stages.is_empty() { fail :no_stages }
   @check_names()
@@ -135,13 +154,23 @@ pub fn Intersection.check(self) fails Mistake {
 
 // A misspelled name could otherwise hide a conflict.
 fn Intersection.check_names(self) fails Mistake {
+  claim succeeds == @has_clear_names()
+
   var movements = Set<Text>(), stages = Set<Text>()
-  for movement in @movements {
+  for at, movement in @movements {
+    invariant every name: Text {
+      movements.has(name) == any earlier in 0..at { @movements[earlier].name() == name }
+    }
+
     if movements.has(movement.name()) { fail :repeated_movement(movement.name()) }
     movements.add(movement.name())
   }
 
-  for stage in @stages {
+  for at, stage in @stages {
+    invariant every name: Text {
+      stages.has(name) == any earlier in 0..at { @stages[earlier].name == name }
+    }
+
     if stages.has(stage.name) { fail :repeated_stage(stage.name) }
     stages.add(stage.name)
     for name in stage.movements {

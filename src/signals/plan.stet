@@ -23,10 +23,11 @@ pub CycleTooShort is Shown {
 // Reserves the minimums, and gives the spare seconds to the most overloaded movements.
 pub fn draft(site: Intersection) -> Plan fails Mistake | CycleTooShort {
   claim if succeeds { result.site == site }
+  claim (fails Mistake) == not site.is_sound()
 
   // The required cycle is longer than the one that was given. It works, and no shorter one does.
   claim if fails CycleTooShort(refusal) {
-    refusal.required > site.cycle
+    refusal.required > refusal.cycle == site.cycle
       and (any starts: [Size] { keeps_minimums(site, starts, refusal.required) })
       and every starts: [Size], shorter: Int {
         if shorter < refusal.required { not keeps_minimums(site, starts, shorter) }

@@ -49,6 +49,7 @@ test "a crossing can pay what it has above its minimum, and no more" {
 test "only a bus can have priority" {
   name = each("main", "walk", "tram")
   expect extend(busy_corner(), name, 5) fails NoSuchBus { .. }
+  expect "{NoSuchBus { name }}" == "there is no bus movement named \"{name}\""
 }
 
 fn compare_with_model(seed: u64, seconds: PositiveSeconds) {
