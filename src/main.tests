@@ -15,6 +15,17 @@ test "the example prints its timings and who pays for the bus" with scenarios {
   })
 }
 
+test "each bus is extended on its own, from the same plan" with scenarios {
+  input = example.utf8_lossy().replace(`"High turn", "type": "car"`, `"High turn", "type": "bus"`)
+  with_tool(() => {
+    sections =
+      run_command("-", input: input).stdout.split_text("\nExtending ").map(part => "{part}")
+    expect sections.size == 3
+    expect sections[1].starts_with("High turn by 10 s\n")
+    expect example_report.utf8_lossy().ends_with("\nExtending {sections[2]}")
+  })
+}
+
 test "a short cycle is refused, and the required one works" with scenarios {
   with_tool(() => {
     expect run_command("site.json --cycle 67") == CommandResult {

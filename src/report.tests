@@ -1,0 +1,155 @@
+import ./signals/intersection { Intersection, PositiveSeconds }
+import ./signals/model
+import ./signals/plan { CycleTooShort, draft }
+import ./signals/priority { extend }
+import ./signals/samples { bus, car, crossing, site }
+
+// The report's lines, with one space between words.
+fn lines_of(report: Str) -> List<Text> { report.lines().map(line => line.words().list().join(" ")) }
+
+test "a movement that's green twice shows both greens, and the load on both" {
+  movements = [car("twice", 900), car("side", 300)]
+  expect lines_of(timings(draft(site(100, movements, "twice | side | twice | side"))))
+    .has("twice car 0-30, 50-80 60 7 84%")
+}
+
+test "a load of exactly 100% isn't overloaded, and one more vehicle is" {
+  (count, cells) = each((900, "100%"), (901, "101% overloaded"))
+  base = draft(site(80, [car("a", count), crossing("b", 27.6)], "a | b"))
+  expect lines_of(timings(base)).has("a car 0-40 40 7 {cells}")
+}
+
+test "a payer is overloaded only once its load passes 100%" {
+  (seconds, row) = each(
+    (23, "a pays 23 s 63 -> 40 64% -> 100%"),
+    (24, "a pays 24 s 63 -> 39 64% -> 103% overloaded"),
+  )
+  base = draft(site(80, [car("a", 900), bus("b", 1)], "a | b"))
+  expect lines_of(cost(base, extend(base, "b", seconds))).has(row)
+}
+
+test "a name can't add a line to the report, or send the terminal a command" {
+  name = "b\n\u{1b}[2J"
+  var odd = site(80, [car("a", 900), bus(name, 1)], "a |")
+  odd.stages[1].name = name
+  odd.stages[1].movements = [name]
+  base = draft(odd)
+  report = timings(base) + cost(base, extend(base, name, 5))
+  expect not report.contains("b\n") and not report.contains("\u{1b}")
+}
+
+// The rest of this file writes out the whole report again, from the model's lights.
+
+fn expected_stages(small: Intersection, timing: [Int]) -> List<Text> {
+  var lines: List<Text> = ["Stage Start Green Clearance"], now = 0
+  for at, stage in small.stages {
+    lines.push("{stage.name} {now} {timing[at]} {stage.clearance}")
+    now += timing[at] + stage.clearance
+  }
+
+  lines
+}
+
+fn expected_intervals(lights: [Bool]) -> Text {
+  if not lights.has(false) { return "0-{lights.size}" }
+
+  var intervals = List<Text>()
+  for start, is_green in lights {
+    if not is_green or lights[(start + lights.size - 1) % lights.size] { continue }
+    var last = start
+    while lights[(last + 1) % lights.size] { last = (last + 1) % lights.size }
+    intervals.push("{start}-{last + 1}")
+  }
+
+  intervals.join(", ")
+}
+
+fn expected_load(small: Intersection, movement: Size, greens: [Int]) -> Text {
+  percents = greens.filter_map(green => model.load_percent(small, movement, green))
+  if percents.is_empty() { return "" }
+
+  warning = if model.load(small, movement, greens[greens.size - 1]) > 1.0 {
+    " overloaded"
+  } else {
+    ""
+  }
+
+  " " + percents.map(percent => "{percent}%").join(" -> ") + warning
+}
+
+fn expected_timings(small: Intersection, timing: [Int]) -> List<Text> {
+  var lines: List<Text> = [
+    "Cycle {small.cycle} s: {timing.sum()} s of green and {small.cycle - timing.sum()} s of clearance",
+    "",
+  ]
+  lines += expected_stages(small, timing)
+  lines += ["", "Movement Type When Green Minimum Load"]
+  for at, green in model.totals(small, timing) {
+    movement = small.movements[at]
+    word = match movement {
+      :car(_) => "car"
+      :bus(_) => "bus"
+      :pedestrian(_) => "pedestrian"
+    }
+
+    intervals = expected_intervals(model.lights(small, timing, at))
+    load = expected_load(small, at, [green])
+    lines.push("{movement.name()} {word} {intervals} {green} {movement.minimum()}{load}")
+  }
+
+  lines
+}
+
+fn expected_cost(
+  small: Intersection,
+  favored: Size,
+  asked: Int,
+  base: [Int],
+  extended: [Int],
+) -> List<Text> {
+  (before, after) = (model.totals(small, base), model.totals(small, extended))
+  granted = after[favored] - before[favored]
+  heading = "Extending {small.movements[favored].name()} by {asked} s"
+  if granted == 0 { return ["{heading}: there is no room"] }
+
+  remark = if granted < asked { ": there is only room for {granted} s" } else { "" }
+  var gains = List<Text>(), payments = List<Text>()
+  for at, movement in small.movements {
+    gain = after[at] - before[at]
+    rest = "{gain.abs()} s {before[at]} -> {after[at]}"
+      + expected_load(small, at, [before[at], after[at]])
+    if gain > 0 {
+      gains.insert(if at == favored { 0 } else { gains.size }, "{movement.name()} gains {rest}")
+    }
+
+    if gain < 0 { payments.push("{movement.name()} pays {rest}") }
+  }
+
+  var lines: List<Text> = ["{heading}{remark}", "", "Movement Change Green Load"]
+  lines += gains + payments
+  lines.push("")
+  lines + expected_stages(small, extended)
+}
+
+fn compare_with_model(seed: u64, seconds: PositiveSeconds) {
+  small = model.small_site(seed)
+  base = draft(small) catch CycleTooShort(_) { return }
+  timing = base.stages().map(stage => stage.green)
+  expect lines_of(timings(base)) == expected_timings(small, timing)
+
+  for at, movement in small.movements {
+    if movement is not :bus(_) { continue }
+    extension = extend(base, movement.name(), seconds)
+    extended = extension.plan.stages().map(stage => stage.green)
+    expect lines_of(cost(base, extension)) == expected_cost(small, at, seconds, timing, extended)
+  }
+}
+
+test "the report says what the lights do" (seed: u64, seconds: PositiveSeconds) {
+  compare_with_model(seed, seconds)
+}
+
+test "the model agrees on thousands of reports" {
+  set_time_limit(120s)
+  for seed in 0..3000 { compare_with_model(u64(seed), 1 + seed % 4) }
+}
