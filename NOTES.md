@@ -8,6 +8,9 @@
   pairs, and check the stages against it. A pair that's left out is taken to be compatible.
 - **Is a clearance per stage, or per pair of movements?** We take one after each stage, as given,
   even if it's 0.
+- **May a bus gain more than was asked?** Rarely it does, where movements are green more than once a
+  cycle: the exact amount can be impossible in whole seconds, or cost some movement more. We grant
+  the larger amount, and the report says so.
 
 ## Rules that must always hold
 1. Green and clearance times add up to the cycle, in whole seconds, and no clearance is cut.

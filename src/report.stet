@@ -60,6 +60,7 @@ pub fn cost(base: Plan, extension: Extension) -> Text {
   var heading = "Extending {bus} by {extension.asked} s"
   if granted == 0 { return "{heading}: there is no room\n" }
   if granted < extension.asked { heading += ": there is only room for {granted} s" }
+  if granted > extension.asked { heading += ": in whole seconds it comes to {granted} s" }
 
   var rows: List<List<Text>> = [["Movement", "Change", "Green", "Load"]]
   for change in [extension.bus] + extension.gainers + extension.payers {

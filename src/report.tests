@@ -28,6 +28,13 @@ test "a payer is overloaded only once its load passes 100%" {
   expect lines_of(cost(base, extend(base, "b", seconds))).has(row)
 }
 
+test "the heading says so if the bus gets more than was asked" {
+  base = draft(samples.bus_between_crossings())
+  expect cost(base, extend(base, "bus", 5))
+    .starts_with("Extending bus by 5 s: in whole seconds it comes to 6 s\n")
+  expect cost(base, extend(base, "bus", 6)).starts_with("Extending bus by 6 s\n")
+}
+
 test "a name can't add a line to the report, or send the terminal a command" {
   name = "b\n\u{1b}[2J"
   var odd = site(80, [car("a", 900), bus(name, 1)], "a |")
@@ -112,7 +119,12 @@ fn expected_cost(
   heading = "Extending {small.movements[favored].name()} by {asked} s"
   if granted == 0 { return ["{heading}: there is no room"] }
 
-  remark = if granted < asked { ": there is only room for {granted} s" } else { "" }
+  remark = match (granted - asked).sign() {
+    -1 => ": there is only room for {granted} s"
+    1 => ": in whole seconds it comes to {granted} s"
+    else => ""
+  }
+
   var gains = List<Text>(), payments = List<Text>()
   for at, movement in small.movements {
     gain = after[at] - before[at]

@@ -35,7 +35,9 @@ pub NoSuchBus is Shown {
 }
 
 // Lengthens a bus's green within the same cycle, by `seconds` or by as much as the minimums allow.
-// Of the movements that could pay, the least loaded do.
+// Of the movements that could pay, the least loaded do. Where movements are green more than once a
+// cycle, the bus may gain more than `seconds`, if the exact amount is impossible or would cost
+// more.
 pub fn extend(base: Plan, bus_name: Str, seconds: PositiveSeconds) -> Extension fails NoSuchBus {
   claim succeeds == base.site.movements.any(each => each is :bus(_) and each.name() == bus_name)
 

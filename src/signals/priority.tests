@@ -1,3 +1,4 @@
+import ./intersection { Crossing, Intersection, Movement, Traffic }
 import ./model
 import ./plan { CycleTooShort, draft }
 import ./samples { bus, car, crossing, site }
@@ -52,8 +53,7 @@ test "only a bus can have priority" {
   expect "{NoSuchBus { name }}" == "there is no bus movement named \"{name}\""
 }
 
-fn compare_with_model(seed: u64, seconds: PositiveSeconds) {
-  small = model.small_site(seed)
+fn compare_with_model(small: Intersection, seconds: PositiveSeconds) {
   base = draft(small) catch CycleTooShort(_) { return }
   safe = model.safe_timings(small, small.cycle)
   others = safe.map(timing => model.totals(small, timing))
@@ -73,24 +73,55 @@ fn compare_with_model(seed: u64, seconds: PositiveSeconds) {
       == changes.filter(each => each.after > each.before and each.movement != at)
 
     most = others.map(other => other[at]).max() else panic("the plan itself is a safe timing")
-    expect after[at] == min(before[at] + seconds, most)
+    due = min(before[at] + seconds, most)
+    kept = List.filled_by(after.size, each => min(before[each], after[each]))
+
+    // The bus gets what's due. It only gets more if less would be impossible, or cost someone more.
+    expect after[at] >= due
+    for other in others.filter(other => due <= other[at] < after[at]) {
+      expect any each in 0..kept.size { other[each] < kept[each] }
+    }
 
     // No payer could be let off, except at the cost of one that would then be at least as loaded.
-    kept = List.filled_by(after.size, each => min(before[each], after[each]))
     for payer in 0..after.size {
       if after[payer] >= before[payer] { continue }
       expect not others.any(
-        other => other[at] >= after[at] and model.is_fairer_to(small, payer, kept, other)
+        other => other[at] >= due and model.is_fairer_to(small, payer, kept, other)
       )
     }
   }
 }
 
 test "the bus gets all that it can, at the fairest cost" (seed: u64, seconds: PositiveSeconds) {
-  compare_with_model(seed, seconds)
+  compare_with_model(model.small_site(seed), seconds)
+}
+
+test "the bus gets a second more than was asked if the minimums rule out the exact amount" {
+  small = samples.bus_between_crossings()
+  expect extend(draft(small), "bus", 5).bus == change(0, 14, 20)
+  compare_with_model(small, 5)
+}
+
+test "the bus gets a second more than was asked if that spares a payer" {
+  movements: List<Movement> = [
+    :car(Traffic { name: "a", count: 600, lane_capacity: 1800, minimum: 2 }),
+    :car(Traffic { name: "b", count: 257, lane_capacity: 1651, lanes: 2, minimum: 2 }),
+    :bus(Traffic { name: "bus", count: 300, lane_capacity: 1200, lanes: 3, minimum: 3 }),
+    :pedestrian(Crossing { name: "walk", length: 3.52, walking_speed: 1.76, step_off: 4 }),
+    :bus(Traffic { name: "c", count: 1824, lane_capacity: 1255, lanes: 3, minimum: 2 }),
+    :bus(Traffic { name: "d", count: 1833, lane_capacity: 815, minimum: 1 }),
+  ]
+  var small = site(22, movements, "a bus d | b bus walk | a walk | b c d")
+  for at, clearance in [0, 0, 1, 1] { small.stages[at].clearance = clearance }
+
+  extension = extend(draft(small), "bus", 3)
+  expect extension.bus == change(2, 5, 9) and extension.payers == [change(4, 11, 9)]
+  compare_with_model(small, 3)
 }
 
 test "the model agrees on thousands of extensions" {
   set_time_limit(120s)
-  for seed in 0..5000 { compare_with_model(u64(seed), 1 + seed % 4) }
+  for seed in 0..5000 {
+    compare_with_model(model.small_site(u64(seed)), 1 + seed % 4)
+  }
 }

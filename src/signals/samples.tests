@@ -32,3 +32,10 @@ pub fn site(
 
   Intersection { cycle, movements, conflicts: [], stages }
 }
+
+// Each crossing is at its minimum, so the bus's two greens can only grow together.
+pub fn bus_between_crossings() -> Intersection {
+  movements =
+    [bus("bus", 10), car("side", 300)] + ["p", "q", "r", "s"].map(name => crossing(name, 21.6))
+  site(60, movements, "bus s p | side p q | bus q r | side r s")
+}
