@@ -25,6 +25,7 @@
 ## Other rules
 - Every stage gets at least 1 second of green. A stage with no movements is all red.
 - A movement that's in every stage is never stopped. The cycle still has to cover its minimum.
+- The required cycle is given even if it's over an hour, which is the longest that can be set.
 - Loads use the green as it's shown, with nothing taken off for starting up or added for amber.
 - Without an extension, a bus competes by its load, as a car does.
 - A crossing has no load. It gets more than its minimum only where that costs no vehicle anything,

@@ -167,3 +167,42 @@ pub fn is_fairer_to(site: Intersection, movement: Size, greens: [Int], other: [I
 
   other[movement] > greens[movement]
 }
+
+// Follows the rule to the letter. Each second is offered to the most loaded movement, and is
+// granted if any safe timing has room for it beside those already granted. Then the stages bid in
+// the same way.
+pub fn shared_timing(site: Intersection) -> List<Int> {
+  movement_count = site.movements.size
+
+  // Each movement's seconds of green and then each stage's, in every timing that's still possible.
+  var possible = safe_timings(site, site.cycle).map(timing => totals(site, timing) + timing)
+  var granted = List.filled_by(movement_count, movement => reserved(site, movement))
+    + List.filled(site.stages.size, 1)
+
+  for (first, end) in [(0, movement_count), (movement_count, granted.size)] {
+    var bidders = List<Size>.filled_by(end - first, at => first + at)
+    while bidders.min_by(
+      at => (if at < movement_count { -load(site, at, granted[at]) } else { 0.0 }, granted[at], at)
+    ) is some(winner) {
+      if possible.any(greens => greens[winner] > granted[winner]) {
+        granted[winner] += 1
+        possible.retain(greens => greens[winner] >= granted[winner])
+      } else {
+        bidders.retain(at => at != winner)
+      }
+    }
+  }
+
+  copy granted[movement_count..]
+}
+
+// A movement's minimum, for each time that it turns green.
+fn reserved(site: Intersection, movement: Size) -> Int {
+  var minimum = 1
+  while not is_long_enough(site.movements[movement], minimum) { minimum += 1 }
+
+  seconds = lights(site, List.filled(site.stages.size, 1), movement)
+  red = seconds.find(false) else 0
+  from_red = seconds[red..] + seconds[..red]
+  minimum * from_red.split_where(is_green => not is_green).filter(green => green.size > 0).size
+}

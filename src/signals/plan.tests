@@ -1,4 +1,4 @@
-import ./intersection { Movement, Traffic }
+import ./intersection { Crossing, Movement, Traffic }
 import ./model
 import ./samples { car, crossing, site }
 
@@ -11,6 +11,13 @@ test "minimums that don't fit are refused with the cycle that they require" {
     StageTiming { name: "1", start: 0, green: 7, clearance: 5 },
     StageTiming { name: "2", start: 12, green: 27, clearance: 5 },
   ]
+}
+
+test "the required cycle is given even if it's longer than any that can be set" {
+  slow = Crossing { name: "walk", length: 1000, walking_speed: 0.1, step_off: 3600 }
+  expect draft(
+    site(3600, [car("road", 500), :pedestrian(slow)], "road | walk")
+  ) fails CycleTooShort { required: 13_617, .. }
 }
 
 test "a conflict is refused however long the cycle is" {
@@ -63,6 +70,7 @@ fn compare_with_model(small: Intersection) {
 
   timing = plan.stages().map(stage => stage.green)
   expect safe.has(timing)
+  expect timing == model.shared_timing(small)
 
   greens = model.totals(small, timing)
   others = safe.map(other => model.totals(small, other))
@@ -98,4 +106,15 @@ test "a case that was unfair when seconds couldn't move between a movement's gre
 test "the model agrees on thousands of intersections" {
   set_time_limit(120s)
   for seed in 0..3000 { compare_with_model(model.small_site(u64(seed))) }
+}
+
+// Minimums decide most of a small intersection's timing, and loads decide most of these.
+test "the model agrees at real cycle lengths" {
+  set_time_limit(120s)
+  for seed in 0..150 {
+    small = model.small_site(u64(seed))
+    if small.stages.size <= 3 {
+      compare_with_model(Intersection { ..small, cycle: 45 + seed % 46 })
+    }
+  }
 }

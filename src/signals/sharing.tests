@@ -50,3 +50,15 @@ test "stages are as even as they can be where it makes no difference to any move
   expect stage_greens(100, [car("a", 900), car("b", 300)], "a | b | a | b") == [30, 10, 30, 10]
   expect stage_greens(90, [], "|") == [40, 40]
 }
+
+test "loads are compared exactly at the ends of every range" {
+  (lanes, lane_capacity, percent) = each((100, 1_000_000, 2), (1, 1, 200_000_000))
+  one = Traffic { name: "a", count: 999_999, lane_capacity, lanes }
+  other = Traffic { ..one, name: "b", count: 1_000_000 }
+  base = draft(site(3600, [:car(one), :car(other)], "a | b", clearance: 0))
+  expect base.stages().map(stage => stage.green) == [1800, 1800]
+  expect base.load_percent(1) == percent
+
+  odd = draft(site(3599, [:car(one), :car(other)], "a | b", clearance: 0))
+  expect odd.stages().map(stage => stage.green) == [1799, 1800]
+}
