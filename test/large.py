@@ -1,14 +1,18 @@
 #!/usr/bin/env python3
 # Runs the built program on intersections far larger than real ones, at the longest cycle.
 import json
+import math
 import os
 import random
+import re
 import subprocess
+from fractions import Fraction
+from itertools import combinations, groupby, permutations
 
 CYCLE = 3600
 
 
-def intersection(seed, stage_count, movement_count, scattered):
+def intersection(seed, stage_count, movement_count, scattered, crossing_count=0):
     rng = random.Random(seed)
     stages = [
         {"name": f"s{at}", "movements": [], "clearance": rng.randint(0, 4)}
@@ -31,7 +35,90 @@ def intersection(seed, stage_count, movement_count, scattered):
         for at in served:
             stages[at]["movements"].append(f"m{number}")
 
-    return {"cycle": CYCLE, "movements": movements, "conflicts": [], "stages": stages}
+    for number in range(crossing_count):
+        movements.append({"name": f"p{number}", "type": "pedestrian", "length": rng.randint(5, 30)})
+        rng.choice(stages)["movements"].append(f"p{number}")
+
+    together = {pair for stage in stages for pair in combinations(stage["movements"], 2)}
+    names = [movement["name"] for movement in movements]
+    conflicts = [pair for pair in combinations(names, 2) if pair not in together]
+    return {"cycle": CYCLE, "movements": movements, "conflicts": conflicts, "stages": stages}
+
+
+def minimum(movement):
+    if movement["type"] == "pedestrian":
+        return 7 + math.ceil(movement["length"] / Fraction("1.2"))
+    return movement["minimum"]
+
+
+def load(movement, green):
+    return Fraction(movement.get("count", 0) * CYCLE, movement.get("lane_capacity", 1) * green)
+
+
+def rows_of(table):
+    return [re.split("  +", line) for line in table.splitlines()[1:]]
+
+
+def lights(site, timing, name):
+    is_in = [name in stage["movements"] for stage in site["stages"]]
+    seconds = []
+    for at, stage in enumerate(site["stages"]):
+        seconds += [is_in[at]] * timing[at]
+        seconds += [is_in[at] and is_in[(at + 1) % len(is_in)]] * stage["clearance"]
+    return seconds
+
+
+def shortest_green(seconds):
+    red = seconds.index(False) if False in seconds else 0
+    from_red = seconds[red:] + seconds[:red]
+    return min(len(list(run)) for is_green, run in groupby(from_red) if is_green)
+
+
+# Runs a table of stages as a controller would, and returns each movement's seconds of green.
+def run_table(site, table):
+    rows = rows_of(table)
+    assert len(rows) == len(site["stages"])
+    now = 0
+    for row, stage in zip(rows, site["stages"]):
+        start, green, clearance = map(int, row[1:])
+        assert start == now and green >= 1 and clearance == stage["clearance"], row
+        now += green + clearance
+    assert now == CYCLE
+
+    greens = {}
+    for movement in site["movements"]:
+        seconds = lights(site, timing_of(table), movement["name"])
+        assert shortest_green(seconds) >= minimum(movement), movement
+        greens[movement["name"]] = {second for second, is_green in enumerate(seconds) if is_green}
+    for one, other in site["conflicts"]:
+        assert greens[one].isdisjoint(greens[other]), (one, other)
+    return {name: len(seconds) for name, seconds in greens.items()}
+
+
+def timing_of(table):
+    return [int(row[2]) for row in rows_of(table)]
+
+
+# There are too many timings to try, so this tries moving one second from any stage to any other.
+def check_sharing(site, timing, totals):
+    movements = {movement["name"]: movement for movement in site["movements"]}
+    loads = {name: load(movement, totals[name]) for name, movement in movements.items()}
+    served = [set(stage["movements"]) for stage in site["stages"]]
+    for giver, taker in permutations(range(len(timing)), 2):
+        payers, gainers = served[giver] - served[taker], served[taker] - served[giver]
+        if timing[giver] == 1 or not gainers:
+            continue
+        worst = max(loads[name] for name in gainers)
+        if any(load(movements[name], max(totals[name] - 1, 1)) >= worst for name in payers):
+            continue
+
+        moved = list(timing)
+        moved[giver] -= 1
+        moved[taker] += 1
+        assert any(
+            shortest_green(lights(site, moved, name)) < minimum(movements[name])
+            for name in served[giver]
+        ), f"a second should move from stage {giver} to stage {taker}"
 
 
 def check(site):
@@ -40,21 +127,26 @@ def check(site):
         input=json.dumps(site), stdout=subprocess.PIPE, text=True, timeout=60, check=True,
     ).stdout
 
-    # There's a table of stages for the plan, and one for each bus's extension.
-    tables = [block for block in printed.split("\n\n") if block.startswith("Stage")]
-    assert len(tables) == 3
-    for table in tables:
-        rows = table.splitlines()[1:]
-        assert len(rows) == len(site["stages"])
-        now = 0
-        for row, stage in zip(rows, site["stages"]):
-            start, green, clearance = map(int, row.split()[1:])
-            assert start == now and green >= 1 and clearance == stage["clearance"], row
-            now += green + clearance
-        assert now == CYCLE
+    _, stage_table, movement_table, *extensions = printed.split("\n\n")
+    before = run_table(site, stage_table)
+    assert {row[0]: int(row[3]) for row in rows_of(movement_table)} == before
+    check_sharing(site, timing_of(stage_table), before)
+
+    # Each of the two buses has a heading, a table of changes and a table of stages.
+    assert len(extensions) == 6
+    for bus, (heading, changes, table) in [("m0", extensions[:3]), ("m1", extensions[3:])]:
+        after = run_table(site, table)
+        assert heading == f"Extending {bus} by 10 s" and after[bus] == before[bus] + 10
+        assert sorted((row[0], row[2]) for row in rows_of(changes)) == sorted(
+            (name, f"{before[name]} -> {after[name]}")
+            for name in before
+            if after[name] != before[name]
+        )
 
 
 check(intersection(0, stage_count=100, movement_count=300, scattered=False))
+check(intersection(1, stage_count=40, movement_count=60, scattered=False, crossing_count=20))
+check(intersection(2, stage_count=12, movement_count=24, scattered=True, crossing_count=6))
 
 # The search for whole seconds used to crawl on this one.
 check(intersection(30, stage_count=8, movement_count=24, scattered=True))
