@@ -34,5 +34,6 @@
 - Seconds whose place makes no difference to any movement go to even out the stages.
 - An extension retimes the cycle, so the bus's green may start earlier as well as end later. If
   there's room for only part of it, that part is granted, and the report says so.
+- An extension shortens a stage no more than it has to, even where no movement would notice.
 - Movements that run together pay the same seconds, so payments can add up to more than the bus gains.
 - An unknown field in the file is refused, so that a misspelled setting can't fall back on a default.

@@ -168,32 +168,37 @@ pub fn is_fairer_to(site: Intersection, movement: Size, greens: [Int], other: [I
   other[movement] > greens[movement]
 }
 
-// Follows the rule to the letter. Each second is offered to the most loaded movement, and is
-// granted if any safe timing has room for it beside those already granted. Then the stages bid in
-// the same way.
-pub fn shared_timing(site: Intersection) -> List<Int> {
-  movement_count = site.movements.size
+// Each movement's seconds of green, and then each stage's.
+pub fn shares(site: Intersection, timing: [Int]) -> List<Int> { totals(site, timing) + timing }
 
-  // Each movement's seconds of green and then each stage's, in every timing that's still possible.
-  var possible = safe_timings(site, site.cycle).map(timing => totals(site, timing) + timing)
+// Follows the rule to the letter. Each second is offered to the most loaded movement that's under
+// its ceiling, and is granted if any of the `allowed` shares has room for it beside those already
+// granted. Then the stages bid in the same way.
+pub fn share_out(site: Intersection, allowed: [List<Int>], ceilings: [Int]) -> List<Int> {
+  movement_count = site.movements.size
+  var possible = copy allowed
   var granted = List.filled_by(movement_count, movement => reserved(site, movement))
     + List.filled(site.stages.size, 1)
 
   for (first, end) in [(0, movement_count), (movement_count, granted.size)] {
     var bidders = List<Size>.filled_by(end - first, at => first + at)
-    while bidders.min_by(
-      at => (if at < movement_count { -load(site, at, granted[at]) } else { 0.0 }, granted[at], at)
-    ) is some(winner) {
-      if possible.any(greens => greens[winner] > granted[winner]) {
+    while bidders.min_by(at => rank(site, at, granted[at])) is some(winner) {
+      if granted[winner] < ceilings[winner]
+          and possible.any(each => each[winner] > granted[winner]) {
         granted[winner] += 1
-        possible.retain(greens => greens[winner] >= granted[winner])
+        possible.retain(each => each[winner] >= granted[winner])
       } else {
         bidders.retain(at => at != winner)
       }
     }
   }
 
-  copy granted[movement_count..]
+  granted
+}
+
+// The highest load comes first, then the shortest green, and then the first that's listed.
+fn rank(site: Intersection, bidder: Size, green: Int) -> (F64, Int, Size) {
+  (if bidder < site.movements.size { -load(site, bidder, green) } else { 0.0 }, green, bidder)
 }
 
 // A movement's minimum, for each time that it turns green.

@@ -70,7 +70,10 @@ fn compare_with_model(small: Intersection) {
 
   timing = plan.stages().map(stage => stage.green)
   expect safe.has(timing)
-  expect timing == model.shared_timing(small)
+
+  shares = model.shares(small, timing)
+  allowed = safe.map(other => model.shares(small, other))
+  expect shares == model.share_out(small, allowed, ceilings: shares.map(_ => small.cycle))
 
   greens = model.totals(small, timing)
   others = safe.map(other => model.totals(small, other))

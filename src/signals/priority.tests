@@ -82,6 +82,13 @@ fn compare_with_model(small: Intersection, seconds: PositiveSeconds) {
       expect any each in 0..kept.size { other[each] < kept[each] }
     }
 
+    // Once the bus is served, every movement and stage bids to keep what it had.
+    had = model.shares(small, base.stages().map(stage => stage.green))
+    has = model.shares(small, timing)
+    allowed = safe.map(other => model.shares(small, other)).filter(other => other[at] >= due)
+    expect List.filled_by(had.size, each => min(had[each], has[each]))
+      == model.share_out(small, allowed, ceilings: had)
+
     // No payer could be let off, except at the cost of one that would then be at least as loaded.
     for payer in 0..after.size {
       if after[payer] >= before[payer] { continue }
