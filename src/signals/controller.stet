@@ -97,9 +97,12 @@ pub proof fn the_table_keeps_every_minimum(plan: Plan, movement: Size, second: I
 
   claim shows_green(site, rows, name, within_cycle(second + later, site.cycle))
 
+  // A reported green covers this second and not the one before, so it starts here.
   greens_match_the_table(plan, movement, second)
   greens_match_the_table(plan, movement, within_cycle(second - 1, site.cycle))
   prove later < site.cycle
+
+  // It lasts the minimum, so it covers the later second too.
   greens_match_the_table(plan, movement, within_cycle(second + later, site.cycle))
 }
 
@@ -125,10 +128,4 @@ pub proof fn total_green_matches_the_table(plan: Plan, movement: Size) {
   } by {
     greens_match_the_table(plan, movement, second)
   }
-
-  count_same(
-    range_list(0, site.cycle),
-    second => greens.any(green => green.covers(second, site.cycle)),
-    second => shows_green(site, rows, name, second),
-  )
 }

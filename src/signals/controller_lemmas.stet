@@ -20,22 +20,11 @@ spec fn Plan.stays_green(self, at: Size, name: Str, second: Int) -> Bool {
 proof fn stages_are_in_order(plan: Plan) {
   claim plan.starts.is_sorted()
   claim every at, stage in plan.site.stages { plan.starts[at] + stage.clearance < plan.end_of(at) }
-
-  stages = plan.site.stages
-  prove every at, stage in stages { plan.starts[at] + stage.clearance < plan.end_of(at) } by {
-    prove runs.stage_span(stages, at).length(plan.starts, plan.site.cycle) >= 1
-  }
-
-  prove every at in 1..stages.size { plan.starts[at - 1] <= plan.starts[at] } by {
-    prove plan.starts[at - 1] + stages[at - 1].clearance < plan.end_of(at - 1)
-  }
 }
 
 proof fn one_row_holds(plan: Plan, second: Int) {
   require 0 <= second < plan.site.cycle
   claim every at, row in plan.stages() { row.holds(second) == (at == plan.stage_at(second)) }
-
-  stages_are_in_order(plan)
 }
 
 proof fn run_covers(plan: Plan, name: Str, span: Span, second: Int) {
@@ -91,9 +80,5 @@ proof fn count_covered(greens: [Green], cycle: Int) {
     rest = greens[..greens.size - 1]
     count_covered(rest, cycle)
     count_one(last, cycle, cycle)
-    prove every second in 0..cycle {
-      Int(greens.any(green => green.covers(second, cycle)))
-        == Int(rest.any(green => green.covers(second, cycle))) + Int(last.covers(second, cycle))
-    }
   }
 }

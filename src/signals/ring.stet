@@ -91,6 +91,7 @@ internal fn shortest_cycle(needs: [Need], stage_count: Size) -> Size {
 
   var too_short = -1
   while too_short + 1 < enough {
+    // The needs always fit in the longer of the two.
     invariant any starts: [Size] { meets(starts, needs, stage_count, enough) }
 
     // Starts that work in one cycle work in any longer one, so this rules out shorter cycles too.
