@@ -62,3 +62,11 @@ test "loads are compared exactly at the ends of every range" {
   odd = draft(site(3599, [:car(one), :car(other)], "a | b", clearance: 0))
   expect odd.stages().map(stage => stage.green) == [1799, 1800]
 }
+
+// Some of the offers here could be met in half seconds, in many ways, but never in whole ones.
+test "a sequence that runs three times a cycle is shared out" {
+  movements = ["a", "b", "c", "d", "e", "f"].map(name => car(name, 500))
+  sequence = List<Text>.filled(3, "a b c | a d e | b d f | c e f").join("|")
+  base = draft(site(238, movements, sequence, clearance: 3))
+  expect List.filled_by(6, at => base.total_green(at)) == [111, 101, 110, 110, 101, 109]
+}
