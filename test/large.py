@@ -1,5 +1,6 @@
 #!/usr/bin/env python3
-# Runs the built program on intersections far larger than real ones, at the longest cycle.
+# Runs the built program on intersections far larger than real ones, at the longest cycle, and on
+# sequences of stages that run several times a cycle.
 import json
 import math
 import os
@@ -45,14 +46,39 @@ def intersection(seed, stage_count, movement_count, scattered, crossing_count=0)
     return {"cycle": CYCLE, "movements": movements, "conflicts": conflicts, "stages": stages}
 
 
+# Each stage comes up several times, so there are very many timings that give the same totals.
+def repeating(seed):
+    rng = random.Random(seed)
+    sequence = [[] for _ in range(rng.randint(4, 7))]
+    movements = []
+    for number in range(rng.randint(8, 14)):
+        movements.append({
+            "name": f"m{number}",
+            "type": "bus" if number < 2 else "car",
+            "count": rng.choice([400, 500, 500, 500]),
+            "lane_capacity": 1800,
+            "minimum": 7,
+        })
+        for served in rng.sample(sequence, rng.choice([2, 2, 2, 3])):
+            served.append(f"m{number}")
+
+    stages = [
+        {"name": f"s{at}", "movements": served, "clearance": 3}
+        for at, served in enumerate(sequence * rng.randint(3, 4))
+    ]
+    cycle = 10 * len(stages) + rng.randint(0, 150)
+    return {"cycle": cycle, "movements": movements, "conflicts": [], "stages": stages}
+
+
 def minimum(movement):
     if movement["type"] == "pedestrian":
         return 7 + math.ceil(movement["length"] / Fraction("1.2"))
     return movement["minimum"]
 
 
-def load(movement, green):
-    return Fraction(movement.get("count", 0) * CYCLE, movement.get("lane_capacity", 1) * green)
+def load(site, movement, green):
+    arriving = movement.get("count", 0) * site["cycle"]
+    return Fraction(arriving, movement.get("lane_capacity", 1) * green)
 
 
 def rows_of(table):
@@ -83,7 +109,7 @@ def run_table(site, table):
         start, green, clearance = map(int, row[1:])
         assert start == now and green >= 1 and clearance == stage["clearance"], row
         now += green + clearance
-    assert now == CYCLE
+    assert now == site["cycle"]
 
     greens = {}
     for movement in site["movements"]:
@@ -102,14 +128,14 @@ def timing_of(table):
 # There are too many timings to try, so this tries moving one second from any stage to any other.
 def check_sharing(site, timing, totals):
     movements = {movement["name"]: movement for movement in site["movements"]}
-    loads = {name: load(movement, totals[name]) for name, movement in movements.items()}
+    loads = {name: load(site, movement, totals[name]) for name, movement in movements.items()}
     served = [set(stage["movements"]) for stage in site["stages"]]
     for giver, taker in permutations(range(len(timing)), 2):
         payers, gainers = served[giver] - served[taker], served[taker] - served[giver]
         if timing[giver] == 1 or not gainers:
             continue
         worst = max(loads[name] for name in gainers)
-        if any(load(movements[name], max(totals[name] - 1, 1)) >= worst for name in payers):
+        if any(load(site, movements[name], max(totals[name] - 1, 1)) >= worst for name in payers):
             continue
 
         moved = list(timing)
@@ -121,16 +147,22 @@ def check_sharing(site, timing, totals):
         ), f"a second should move from stage {giver} to stage {taker}"
 
 
-def check(site):
+# Returns each movement's seconds of green, and the parts of the report that are about extensions.
+def check_draft(site, timeout):
     printed = subprocess.run(
         [os.environ["PROGRAM"], "-"],
-        input=json.dumps(site), stdout=subprocess.PIPE, text=True, timeout=60, check=True,
+        input=json.dumps(site), stdout=subprocess.PIPE, text=True, timeout=timeout, check=True,
     ).stdout
 
     _, stage_table, movement_table, *extensions = printed.split("\n\n")
     before = run_table(site, stage_table)
     assert {row[0]: int(row[3]) for row in rows_of(movement_table)} == before
     check_sharing(site, timing_of(stage_table), before)
+    return before, extensions
+
+
+def check(site):
+    before, extensions = check_draft(site, timeout=60)
 
     # Each of the two buses has a heading, a table of changes and a table of stages.
     assert len(extensions) == 6
@@ -150,3 +182,7 @@ check(intersection(2, stage_count=12, movement_count=24, scattered=True, crossin
 
 # The search for whole seconds used to crawl on this one.
 check(intersection(30, stage_count=8, movement_count=24, scattered=True))
+
+# However its stages overlap, a sequence of this size is timed in a fraction of a second.
+for seed in range(200):
+    check_draft(repeating(seed), timeout=10)
