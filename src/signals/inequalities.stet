@@ -1,5 +1,5 @@
-// Finds whole numbers that satisfy linear inequalities, by the simplex method with branch and
-// bound.
+// Finds whole numbers that satisfy linear inequalities, by the simplex method with cuts and
+// branching.
 
 // The sum of each unknown times its weight is at least `least`.
 internal data Inequality { weights: List<Int>, least: Int }
@@ -11,7 +11,7 @@ internal fn solve(inequalities: [Inequality], bounds: [Bounds]) -> List<Size>? {
   var untried: List<List<Bounds>> = [copy bounds]
   while untried.pop() is some(region) {
     var tableau = Tableau.new(inequalities, region)
-    if not tableau.make_feasible() { continue }
+    if not tableau.tighten() { continue }
 
     numerators = List.filled_by(region.size, unknown => tableau.numerator(unknown))
     floors = List<Size>.filled_by(
@@ -61,6 +61,31 @@ fn Tableau.new(inequalities: [Inequality], region: [Bounds]) -> Tableau {
 
 fn Tableau.numerator(self, variable: Size) -> Int {
   if @rows.first_where(each => each.variable == variable) is some(row) { row.value } else { 0 }
+}
+
+// Cuts alone can be slow to finish, and each makes the tableau larger, so branching takes over.
+const cuts_per_region = 8
+
+// Looks for a solution, and cuts it off if it has fractions. Returns false if none is left.
+//
+// Where half seconds would fit in many ways and whole ones in none, a cut shows that at once.
+// Branching would have to try every way.
+fn Tableau.tighten(edit self) -> Bool {
+  for _ in 0..cuts_per_region {
+    if not @make_feasible() { return false }
+    row = @rows.find_where(each => each.value % @denominator != 0) else return true
+    @add_cut(row)
+  }
+
+  @make_feasible()
+}
+
+// Gomory's cut. The row's variable is only whole if the columns make up its fraction, so every
+// solution in whole numbers meets the new constraint, and the present one doesn't.
+fn Tableau.add_cut(edit self, row: Size) {
+  weights = @rows[row].weights.map(weight => (-weight).floor_mod(@denominator))
+  value = -@rows[row].value.floor_mod(@denominator)
+  @rows.push(Row { variable: @columns.size + @rows.size, weights, value })
 }
 
 // Returns false if not even fractions would do. Always choosing the lowest variable (Bland's rule)
