@@ -126,6 +126,21 @@ test "the bus gets a second more than was asked if that spares a payer" {
   compare_with_model(small, 3)
 }
 
+test "the bus gets just what was asked if more would spare no movement" {
+  movements = [
+    bus("bus", 300),
+    car("a", 600),
+    car("b", 400),
+    car("c", 600),
+    car("d", 400),
+    car("e", 600),
+  ]
+  base = draft(site(90, movements, "a b d | c e | bus d e | bus a c | bus b", clearance: 3))
+  extension = extend(base, "bus", 1)
+  expect extension.bus == change(0, 39, 40)
+  expect extension.payers == [change(2, 26, 25)]
+}
+
 test "the model agrees on thousands of extensions" {
   set_time_limit(120s)
   for seed in 0..5000 {
