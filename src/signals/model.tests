@@ -40,6 +40,23 @@ pub fn small_site(seed: u64) -> Intersection {
   Intersection { cycle, movements, conflicts, stages }
 }
 
+// Equally busy buses that are each in three of seven stages. They overlap so much that whole
+// seconds often don't work out, which a small site seldom shows.
+pub fn tangled_site(seed: u64) -> Intersection {
+  var rng = random.new(seed)
+  var stages = List.filled_by(7, at => Stage { name: "s{at}", movements: [], clearance: 0 })
+  var movements = List<Movement>()
+  for at in 0..12 {
+    name = "m{at}"
+    var order = List<Size>.filled_by(stages.size, stage => stage)
+    rng.shuffle(edit order)
+    for stage in order[..3] { stages[stage].movements.push(name) }
+    movements.push(:bus(Traffic { name, count: 500, lane_capacity: 900, minimum: 1 }))
+  }
+
+  Intersection { cycle: 13 + rng.below(2), movements, conflicts: [], stages }
+}
+
 // Most of the numbers are round, so that loads often tie or come to exactly 100%.
 fn draw_traffic(edit rng: random.Rng, name: Str) -> Traffic {
   is_round = rng.below(4) > 0

@@ -147,3 +147,20 @@ test "the model agrees on thousands of extensions" {
     compare_with_model(model.small_site(u64(seed)), 1 + seed % 4)
   }
 }
+
+// The model is slow on these, so it's only asked about those on which some bus gains extra.
+test "the model agrees wherever a bus gains more than was asked" {
+  set_time_limit(120s)
+  var compared = 0
+  for seed in 0..150 {
+    tangled = model.tangled_site(u64(seed))
+    base = draft(tangled)
+    changes = tangled.movements.map(movement => extend(base, movement.name(), 1).bus)
+    if changes.all(each => each.after <= each.before + 1) { continue }
+
+    compare_with_model(tangled, 1)
+    compared += 1
+  }
+
+  expect compared >= 20
+}
