@@ -188,29 +188,50 @@ pub fn is_fairer_to(site: Intersection, movement: Size, greens: [Int], other: [I
 // Each movement's seconds of green, and then each stage's.
 pub fn shares(site: Intersection, timing: [Int]) -> List<Int> { totals(site, timing) + timing }
 
-// Follows the rule to the letter. Each second is offered to the most loaded movement that's under
-// its ceiling, and is granted if any of the `allowed` shares has room for it beside those already
-// granted. Then the stages bid in the same way.
-pub fn share_out(site: Intersection, allowed: [List<Int>], ceilings: [Int]) -> List<Int> {
-  movement_count = site.movements.size
+// Returns those of the `allowed` shares that are left once the movements have bid. Each may bid
+// up to its share in `ceilings`, if there are any.
+pub fn movements_bid(
+  site: Intersection,
+  allowed: [List<Int>],
+  ceilings: [Int] = [],
+) -> List<List<Int>> {
+  bid(site, allowed, ceilings, 0, site.movements.size)
+}
+
+pub fn stages_bid(
+  site: Intersection,
+  allowed: [List<Int>],
+  ceilings: [Int] = [],
+) -> List<List<Int>> {
+  bid(site, allowed, ceilings, site.movements.size, site.stages.size)
+}
+
+// Follows the rule to the letter. Each second is offered to the most loaded bidder that's under its
+// ceiling, and is granted if any of the `allowed` shares has room for it beside those already
+// granted.
+fn bid(
+  site: Intersection,
+  allowed: [List<Int>],
+  ceilings: [Int],
+  first: Size,
+  count: Size,
+) -> List<List<Int>> {
   var possible = copy allowed
-  var granted = List.filled_by(movement_count, movement => reserved(site, movement))
+  var granted = List.filled_by(site.movements.size, movement => reserved(site, movement))
     + List.filled(site.stages.size, 1)
 
-  for (first, end) in [(0, movement_count), (movement_count, granted.size)] {
-    var bidders = List<Size>.filled_by(end - first, at => first + at)
-    while bidders.min_by(at => rank(site, at, granted[at])) is some(winner) {
-      if granted[winner] < ceilings[winner]
-          and possible.any(each => each[winner] > granted[winner]) {
-        granted[winner] += 1
-        possible.retain(each => each[winner] >= granted[winner])
-      } else {
-        bidders.retain(at => at != winner)
-      }
+  var bidders = List<Size>.filled_by(count, at => first + at)
+  while bidders.min_by(at => rank(site, at, granted[at])) is some(winner) {
+    if granted[winner] < (ceilings.get(winner) else site.cycle)
+        and possible.any(each => each[winner] > granted[winner]) {
+      granted[winner] += 1
+      possible.retain(each => each[winner] >= granted[winner])
+    } else {
+      bidders.retain(at => at != winner)
     }
   }
 
-  granted
+  possible
 }
 
 // The highest load comes first, then the shortest green, and then the first that's listed.

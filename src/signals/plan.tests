@@ -71,9 +71,9 @@ fn compare_with_model(small: Intersection) {
   timing = plan.stages().map(stage => stage.green)
   expect safe.has(timing)
 
-  shares = model.shares(small, timing)
   allowed = safe.map(other => model.shares(small, other))
-  expect shares == model.share_out(small, allowed, ceilings: shares.map(_ => small.cycle))
+  expect model.stages_bid(small, model.movements_bid(small, allowed))
+    == [model.shares(small, timing)]
 
   greens = model.totals(small, timing)
   others = safe.map(other => model.totals(small, other))

@@ -82,12 +82,15 @@ fn compare_with_model(small: Intersection, seconds: PositiveSeconds) {
       expect any each in 0..kept.size { other[each] < kept[each] }
     }
 
-    // Once the bus is served, every movement and stage bids to keep what it had.
+    // Once the bus is served, the movements bid to keep what they had. The bus gets the least
+    // that's then possible, and the stages bid to keep what they had.
     had = model.shares(small, base.stages().map(stage => stage.green))
-    has = model.shares(small, timing)
-    allowed = safe.map(other => model.shares(small, other)).filter(other => other[at] >= due)
-    expect List.filled_by(had.size, each => min(had[each], has[each]))
-      == model.share_out(small, allowed, ceilings: had)
+    var left = safe.map(other => model.shares(small, other)).filter(other => other[at] >= due)
+    left = model.movements_bid(small, left, ceilings: had)
+    least = left.map(other => other[at]).min() else panic("bidding always leaves a timing")
+    left.retain(other => other[at] == least)
+    left = model.stages_bid(small, left, ceilings: had)
+    expect left.has(model.shares(small, timing))
 
     // No payer could be let off, except at the cost of one that would then be at least as loaded.
     for payer in 0..after.size {

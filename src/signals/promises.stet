@@ -10,6 +10,16 @@ internal fn Promise.green(self, starts: [Size], cycle: Size) -> Int {
   @spans.sum(span => span.green(starts, cycle))
 }
 
+// From the end of each span to the start of the next. A span that goes all the way around has no
+// gap, and is given as its own, which no timing can change.
+internal fn Promise.gaps(self) -> List<Span> {
+  List.filled_by(@spans.size, at => Span {
+    from: @spans[at].until,
+    until: @spans[(at + 1) % @spans.size].from,
+    clearance: 0,
+  })
+}
+
 // Returns needs of single spans that add up to the promises, or none if the promises can't be kept.
 // If any split fits beside the minimums, this one does.
 internal fn split(

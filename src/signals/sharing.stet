@@ -47,7 +47,8 @@ internal type Budget {
   internal readonly stage_count: Size,
   internal readonly minimums: List<Need>,
   internal readonly starts: List<Size>,  // a timing that keeps every promise so far
-  accounts: List<Account>,               // one for each movement, and then one for each stage
+  movement_count: Size,
+  accounts: List<Account>,  // one for each movement, then for each stage, and then for a bus's red
 }
   // However the seconds are shared, they never come out of a minimum.
   claim ring.meets(@starts, @minimums, @stage_count, @cycle)
@@ -57,9 +58,10 @@ internal fn Budget.new(site: Intersection, minimums: [Need], starts: [Size]) -> 
   proved require ring.meets(starts, minimums, site.stages.size, site.cycle)
 
   stage_count = site.stages.size
+  movement_count = site.movements.size
   accounts = site.movements.map(movement => movement_account(site, movement))
     + List.filled_by(stage_count, stage => stage_account(site, stage))
-  Budget { cycle: site.cycle, stage_count, minimums, starts, accounts }
+  Budget { cycle: site.cycle, stage_count, minimums, starts, movement_count, accounts }
 }
 
 // Serves one movement before all others, with up to `extra` seconds more than it has now. The rest
@@ -71,13 +73,32 @@ internal fn Budget.give_priority(edit self, movement: Size, extra: Size) {
   favored.promise.seconds = favored.ceiling
   favored.ceiling += extra
   while @accounts[movement].can_grow() { @offer_second(movement) }
+
+  @share_among_movements()
+  @hold_to_promise(movement)
+}
+
+// A promise only says how little a movement may get. So that it gets no more than it has to, its
+// red bids for any seconds beyond that.
+fn Budget.hold_to_promise(edit self, movement: Size) {
+  promise = copy @accounts[movement].promise
+  surplus = promise.green(@starts, @cycle) - promise.seconds
+  var red = Promise { spans: promise.gaps(), seconds: 0 }
+  red.seconds = red.green(@starts, @cycle)
+
+  at = @accounts.size
+  @accounts.push(Account { promise: red, ceiling: red.seconds + surplus })
+  while @accounts[at].can_grow() { @offer_second(at) }
 }
 
 // The stages bid last, to even out any seconds whose place makes no difference to a movement.
 internal fn Budget.share_out(edit self) {
-  movement_count = @accounts.size - @stage_count
-  while neediest(@accounts[..movement_count]) is some(movement) { @offer_second(movement) }
+  @share_among_movements()
   while neediest(@accounts) is some(stage) { @offer_second(stage) }
+}
+
+fn Budget.share_among_movements(edit self) {
+  while neediest(@accounts[..@movement_count]) is some(movement) { @offer_second(movement) }
 }
 
 fn neediest(accounts: [Account]) -> Size? {
