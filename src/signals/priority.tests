@@ -32,6 +32,17 @@ test "a gainer is reported wherever it's listed" {
   expect extension.payers == [change(3, 25, 20)]
 }
 
+test "an extension's seconds go in the stage where they also help the most loaded" {
+  movements = [bus("bus", 20), car("busy", 1000), car("quiet", 10), car("side", 700)]
+  extension = extend(draft(site(90, movements, "bus busy | bus quiet | side")), "bus", 10)
+  expect extension.gainers == [change(1, 40, 50)]
+}
+
+test "an extension's seconds even out the stages where it makes no difference to any movement" {
+  base = draft(site(100, [bus("bus", 10), car("side", 700)], "bus | side | bus | side"))
+  expect extend(base, "bus", 10).plan.stages().map(stage => stage.green) == [12, 28, 12, 28]
+}
+
 test "an extension stops at the others' minimums" {
   extension = extend(busy_corner(), "bus", 3600)
   expect extension.plan.stages().map(stage => stage.green) == [42, 7, 7, 17]
