@@ -110,6 +110,23 @@ fn compare_with_model(small: Intersection, seconds: PositiveSeconds) {
         other => other[at] >= due and model.is_fairer_to(small, payer, kept, other)
       )
     }
+
+    // At the same cost, no movement could gain more, unless one that's as loaded gained less.
+    for other in others.filter(other => other[at] == after[at]) {
+      if any each in 0..kept.size { other[each] < kept[each] } { continue }
+      expect every each in 0..after.size { not model.is_fairer_to(small, each, after, other) }
+    }
+
+    // No stage has gained a second that a shorter one could have, with no movement noticing.
+    for giver, stage in base.stages() {
+      for taker in 0..timing.size {
+        if timing[giver] <= max(stage.green, timing[taker] + 1) { continue }
+        var moved = copy timing
+        moved[giver] -= 1
+        moved[taker] += 1
+        expect not safe.has(moved) or model.totals(small, moved) != after
+      }
+    }
   }
 }
 
