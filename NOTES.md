@@ -34,6 +34,9 @@
 - Seconds whose place makes no difference to any movement go to even out the stages.
 - An extension retimes the cycle, so the bus's green may start earlier as well as end later. If
   there's room for only part of it, that part is granted, and the report says so.
-- An extension shortens a stage no more than it has to, even where no movement would notice.
+- Where an extension's seconds could go in more than one stage at the same cost, they go where
+  they also help the most loaded movements.
+- Where no movement would notice, an extension shortens a stage no more than it has to, and what
+  it adds goes to even out the stages.
 - Movements that run together pay the same seconds, so payments can add up to more than the bus gains.
 - An unknown field in the file is refused, so that a misspelled setting can't fall back on a default.

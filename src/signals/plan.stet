@@ -52,7 +52,6 @@ internal fn Plan.with_priority(self, movement: Size, extra: Size) -> Plan {
 
   var budget = Budget(@site, runs.minimums(@site), @starts)
   budget.give_priority(movement, extra)
-  budget.share_out()
   Plan { site: @site, starts: budget.starts }
 }
 

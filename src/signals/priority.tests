@@ -94,14 +94,15 @@ fn compare_with_model(small: Intersection, seconds: PositiveSeconds) {
     }
 
     // Once the bus is served, the movements bid to keep what they had. The bus gets the least
-    // that's then possible, and the stages bid to keep what they had.
+    // that's then possible, and the movements bid to gain. Then the stages do both.
     had = model.shares(small, base.stages().map(stage => stage.green))
     var left = safe.map(other => model.shares(small, other)).filter(other => other[at] >= due)
     left = model.movements_bid(small, left, ceilings: had)
     least = left.map(other => other[at]).min() else panic("bidding always leaves a timing")
     left.retain(other => other[at] == least)
+    left = model.movements_bid(small, left)
     left = model.stages_bid(small, left, ceilings: had)
-    expect left.has(model.shares(small, timing))
+    expect model.stages_bid(small, left) == [model.shares(small, timing)]
 
     // No payer could be let off, except at the cost of one that would then be at least as loaded.
     for payer in 0..after.size {

@@ -64,8 +64,8 @@ internal fn Budget.new(site: Intersection, minimums: [Need], starts: [Size]) -> 
   Budget { cycle: site.cycle, stage_count, minimums, starts, movement_count, accounts }
 }
 
-// Serves one movement before all others, with up to `extra` seconds more than it has now. The rest
-// may then only bid to keep what they have, so that none of them pays for anything but this.
+// Shares out the cycle again, serving one movement before all others, with up to `extra` seconds
+// more than it has now.
 internal fn Budget.give_priority(edit self, movement: Size, extra: Size) {
   for edit account in @accounts { account.ceiling = account.promise.green(@starts, @cycle) }
 
@@ -74,8 +74,17 @@ internal fn Budget.give_priority(edit self, movement: Size, extra: Size) {
   favored.ceiling += extra
   while @accounts[movement].can_grow() { @offer_second(movement) }
 
+  // At first the rest may only keep what they have, so that none pays for anything but this.
   @share_among_movements()
   @hold_to_promise(movement)
+
+  // Then they bid for what they can gain alongside it, and the stages to keep what they have.
+  for edit account in @accounts[..@movement_count] { account.ceiling = @cycle }
+  @share_out()
+
+  // Whatever is left evens out the stages.
+  for edit account in @accounts[@movement_count..][..@stage_count] { account.ceiling = @cycle }
+  @share_out()
 }
 
 // A promise only says how little a movement may get. So that it gets no more than it has to, its
