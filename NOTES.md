@@ -11,6 +11,9 @@
 - **May a bus gain more than was asked?** Rarely it does, where movements are green more than once a
   cycle: the exact amount can be impossible in whole seconds, or cost some movement more. We grant
   the larger amount, and the report says so.
+- **Should an intersection's size be limited?** The spec sets no limit, and nor do we. With dozens of
+  stages, and movements that are green several times a cycle, a plan can take minutes, and nothing
+  is printed meanwhile. We could refuse those instead.
 
 ## Rules that must always hold
 1. Green and clearance times add up to the cycle, in whole seconds, and no clearance is cut.
