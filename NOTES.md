@@ -1,31 +1,32 @@
 # Notes
 
 ## Open questions
-- **How long is a pedestrian minimum?** The spec gives only crossing lengths. We take 7 seconds to
-  step off, plus the length at 1.2 m/s, rounded up, and count none of the clearance toward it. Local
-  standards differ, so each crossing can set both numbers.
-- **How do we know which movements conflict?** The spec's inputs don't say. We ask for a list of
-  pairs, and check the stages against it. A pair that's left out is taken to be compatible.
-- **Is a clearance per stage, or per pair of movements?** We take one after each stage, as given,
-  even if it's 0.
-- **May a bus gain more than was asked?** Rarely it does, where movements are green more than once a
-  cycle: the exact amount can be impossible in whole seconds, or cost some movement more. We grant
-  the larger amount, and the report says so.
-- **Should an intersection's size be limited?** The spec sets no limit, and nor do we. With dozens of
-  stages, and movements that are green several times a cycle, a plan can take minutes, and nothing
-  is printed meanwhile. We could refuse those instead.
+None.
 
 ## Rules that must always hold
-1. Green and clearance times add up to the cycle, in whole seconds, and no clearance is cut.
-2. Conflicting movements are never green together.
+1. Greens and clearances, given or worked out, add up to the cycle, in whole seconds. A clearance
+   that's given stays as given, and one that's left out is just what its stage needs.
+2. Conflicting movements are never green together. A pair conflicts if it's in `conflicts`, or has an
+   intergreen in either direction.
 3. Every green lasts its minimum, so whoever steps off in time gets across. Bus priority never
    changes that.
-4. A plan is refused for lack of time only if the minimums can't fit, and the cycle that it asks for
-   is the shortest that works.
-5. Spare seconds go to the most overloaded movements.
+4. A plan is refused for lack of time only if no timing keeps the minimums and intergreens, and the
+   cycle that it asks for is the shortest that does.
+5. Spare seconds go to the most overloaded movements, among the timings that keep both.
 6. Every movement that loses green to a bus is reported, with what it loses.
+7. No movement turns green until every intergreen to it has run out, counting round the end of the
+   cycle too. Bus priority never changes that.
 
 ## Other rules
+- None of a clearance counts toward a crossing's minimum, unless it stays green through it.
+- A pair that's in neither list is compatible.
+- A clearance of 0 is allowed where no intergreen rules it out.
+- A clearance that's too short is refused with the longest intergreen across it, and of equals, the
+  one that's listed first.
+- An intergreen of 0 s still makes its pair conflict, and counts as giving that direction.
+- A `clearance` or `intergreens` of `null` is refused, and isn't taken as left out.
+- A refusal for lack of time speaks of "the minimums", which include the green that's reserved for
+  intergreens.
 - Every stage gets at least 1 second of green. A stage with no movements is all red.
 - A movement that's in every stage is never stopped. The cycle still has to cover its minimum.
 - The required cycle is given even if it's over an hour, which is the longest that can be set.
