@@ -1,6 +1,9 @@
 // What the technician supplies, and the check that it makes sense.
 
+part clearances
+
 import json { Json }
+import ./ring { next_stage }
 
 // Traffic is counted by the hour, so a longer cycle would have no meaning.
 pub type Seconds = Int where 0 <= it <= 3600
@@ -35,11 +38,15 @@ pub type Movement = car(Traffic) | bus(Traffic) | pedestrian(Crossing)
 // The clearance follows the stage's green.
 pub data Stage { name: Name, movements: List<Text>, clearance: Seconds }
 
+// At least this long passes from the end of every green of `from` to the next start of `to`'s.
+pub data Intergreen { from: Text, to: Text, seconds: Seconds }
+
 pub data Intersection {
   cycle: PositiveSeconds,
   movements: List<Movement>,
-  conflicts: List<(Text, Text)>,  // This has no default, so that it can't be forgotten.
+  conflicts: List<(Text, Text)>,  // With no default, this can't be forgotten.
   stages: List<Stage>,            // The first stage follows the last.
+  intergreens: List<Intergreen> = [],
 }
 
 pub Movement is Json { tag = :member("type") }
@@ -85,6 +92,8 @@ pub type Mistake =
   | never_served(Text)
   | conflicts_with_itself(Text)
   | conflict(stage: Text, one: Text, other: Text)
+  | repeated_intergreen(from: Text, to: Text)
+  | short_clearance(stage: Text, needed: Intergreen)
 
 pub Mistake is Shown {
   fn text(self) -> Text {
@@ -97,21 +106,40 @@ pub Mistake is Shown {
       :conflicts_with_itself(name) => "\"{name}\" is said to conflict with itself"
       :conflict(stage, one, other) =>
         "\"{one}\" and \"{other}\" conflict, but both run in stage \"{stage}\""
+      :repeated_intergreen(from, to) => "the intergreen from \"{from}\" to \"{to}\" is given twice"
+      :short_clearance(stage, needed) =>
+        "stage \"{stage}\" needs a clearance of {needed.seconds} s, "
+          + "for the intergreen from \"{needed.from}\" to \"{needed.to}\""
     }
   }
 }
 
-// The names are clear, every movement has a stage, and no stage has two that conflict.
+// The names are clear, every movement has a stage, no stage has two that conflict, and the
+// intergreens and clearances agree.
 pub spec fn Intersection.is_sound(self) -> Bool {
   @stages.size > 0
     and @has_clear_names()
     and (every movement in @movements {
       any stage in @stages { stage.serves(movement.name()) }
     })
-    and every pair in @conflicts {
+    and (every pair in @conflicts {
       every stage in @stages { not (stage.serves(pair.0) and stage.serves(pair.1)) }
-    }
+    })
+    and @has_sound_intergreens()
+    and @has_sound_clearances()
 }
+
+// Each is between two movements that share no stage, and no direction is given twice.
+pub spec fn Intersection.has_sound_intergreens(self) -> Bool {
+  every later, entry in @intergreens {
+    @has_movement(entry.from)
+      and @has_movement(entry.to)
+      and (every stage in @stages { not (stage.serves(entry.from) and stage.serves(entry.to)) })
+      and every earlier in 0..later { not @intergreens[earlier].is_for(entry.from, entry.to) }
+  }
+}
+
+pub spec fn Intergreen.is_for(self, from: Str, to: Str) -> Bool { @from == from and @to == to }
 
 // No name is given twice, and every one that's used is a movement's.
 pub spec fn Intersection.has_clear_names(self) -> Bool {
@@ -144,12 +172,31 @@ pub fn Intersection.check(self) fails Mistake {
     }
   }
 
-  for (one, other) in @conflicts {
-    if one == other { fail :conflicts_with_itself(one) }
-    if @stages.first_where(each => each.serves(one) and each.serves(other)) is some(stage) {
-      fail :conflict(stage.name, one, other)
-    }
+  for (one, other) in @conflicts { @check_apart(one, other) }
+  @check_intergreens()
+  @check_clearances()
+}
+
+fn Intersection.check_apart(self, one: Str, other: Str) fails Mistake {
+  if one == other { fail :conflicts_with_itself(one) }
+  if @stages.first_where(each => each.serves(one) and each.serves(other)) is some(stage) {
+    fail :conflict(stage.name, one, other)
   }
+}
+
+fn Intersection.check_intergreens(self) fails Mistake {
+  var directions = Set<(Text, Text)>()
+  for entry in @intergreens {
+    @check_known(entry.from)
+    @check_known(entry.to)
+    @check_apart(entry.from, entry.to)
+    if directions.has((entry.from, entry.to)) { fail :repeated_intergreen(entry.from, entry.to) }
+    directions.add((entry.from, entry.to))
+  }
+}
+
+fn Intersection.check_known(self, name: Str) fails Mistake {
+  if not @movements.any(movement => movement.name() == name) { fail :unknown_movement(name) }
 }
 
 // A misspelled name could otherwise hide a conflict.

@@ -1,4 +1,4 @@
-import ./samples { car, crossing, site }
+import ./samples { car, crossing, intergreen, site }
 
 test "a crossing's time is rounded up to a whole second" {
   expect crossing("walk", 12).minimum() == 17
@@ -33,4 +33,43 @@ test "a name has to mean exactly one thing" {
   var twins = site(90, [car("a", 1)], "a | a")
   twins.stages[1].name = "1"
   expect twins.check() fails :repeated_stage("1")
+}
+
+fn three_roads(sequence: Str, intergreens: [Intergreen], clearance: Seconds = 5) -> Intersection {
+  site(90, ["a", "b", "c"].map(name => car(name, 100)), sequence, clearance, intergreens)
+}
+
+fn check_intergreen(from: Str, to: Str) {
+  three_roads("a | b c", [intergreen(from, to, 0)]).check()
+}
+
+test "an intergreen is between two movements that share no stage, even if it's 0 s" {
+  expect check_intergreen("x", "a") fails :unknown_movement("x")
+  expect check_intergreen("a", "x") fails :unknown_movement("x")
+  expect check_intergreen("a", "a") fails :conflicts_with_itself("a")
+  expect check_intergreen("c", "b") fails :conflict("2", "c", "b")
+}
+
+test "each direction may be given once" {
+  both: List<Intergreen> = [intergreen("a", "b", 5), intergreen("b", "a", 4)]
+  three_roads("a | b c", both).check()
+  repeated = three_roads("a | b c", both + [intergreen("a", "b", each(3, 5))])
+  expect repeated.check() fails :repeated_intergreen("a", "b")
+}
+
+test "a clearance that's too short is refused with the longest intergreen across it" {
+  entries = [intergreen("a", "b", 6), intergreen("a", "c", 7)]
+  three_roads("a | b c", entries, clearance: 7).check()
+  expect three_roads("a | b c", entries, clearance: each(5, 6)).check() fails :short_clearance(
+    "1",
+    Intergreen { from: "a", to: "c", seconds: 7 },
+  )
+  expect three_roads("b c | a", entries).check() fails :short_clearance("2", _)
+
+  tied = three_roads("a | b c", [intergreen("a", "c", 7), intergreen("a", "b", 7)])
+  expect tied.check() fails :short_clearance("1", Intergreen { to: "c", .. })
+}
+
+test "an intergreen asks nothing of a clearance if there's a stage in between" {
+  expect three_roads("a | b | c", [intergreen("a", "c", 30)], clearance: 0).check() succeeds
 }

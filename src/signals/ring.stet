@@ -4,6 +4,14 @@
 // met one stage at a time. But each need only says that one stage starts at least so long after
 // another, and such difference constraints can be solved exactly.
 
+internal fn next_stage(stage: Size, stage_count: Size) -> Size {
+  if stage + 1 < stage_count { stage + 1 } else { 0 }
+}
+
+internal fn previous_stage(stage: Size, stage_count: Size) -> Int {
+  if stage > 0 { stage - 1 } else { stage_count - 1 }
+}
+
 // From the start of stage `from` to the next start of stage `until`, less a closing clearance. If
 // the two are the same stage, the span goes all the way around.
 internal data Span { from: Size, until: Size, clearance: Size }

@@ -4,15 +4,7 @@
 // between them, and may wrap from the last stage to the first.
 
 import ./intersection { Intersection, Movement, Stage }
-import ./ring { Need, Span }
-
-fn next_stage(stage: Size, stage_count: Size) -> Size {
-  if stage + 1 < stage_count { stage + 1 } else { 0 }
-}
-
-fn previous_stage(stage: Size, stage_count: Size) -> Int {
-  if stage > 0 { stage - 1 } else { stage_count - 1 }
-}
+import ./ring { Need, Span, next_stage, previous_stage }
 
 // The movement is in every stage of the span, and stops for the last one's clearance unless it
 // never stops at all.

@@ -1,7 +1,8 @@
 // Short ways for tests to describe an intersection.
 
 import ./intersection {
-  Count, Crossing, Intersection, Meters, Movement, PositiveSeconds, Seconds, Stage, Traffic,
+  Count, Crossing, Intergreen, Intersection, Meters, Movement, PositiveSeconds, Seconds, Stage,
+  Traffic,
 }
 
 pub fn car(name: Str, count: Count, minimum: PositiveSeconds = 7) -> Movement {
@@ -14,12 +15,17 @@ pub fn bus(name: Str, count: Count) -> Movement {
 
 pub fn crossing(name: Str, length: Meters) -> Movement { :pedestrian(Crossing { name, length }) }
 
+pub fn intergreen(from: Str, to: Str, seconds: Seconds) -> Intergreen {
+  Intergreen { from, to, seconds }
+}
+
 // `sequence` lists each stage's movements, as in "east west | north". Stages are named from "1".
 pub fn site(
   cycle: PositiveSeconds,
   movements: [Movement],
   sequence: Str,
   clearance: Seconds = 5,
+  intergreens: [Intergreen] = [],
 ) -> Intersection {
   var stages = List<Stage>()
   for names in sequence.split('|') {
@@ -30,7 +36,7 @@ pub fn site(
     })
   }
 
-  Intersection { cycle, movements, conflicts: [], stages }
+  Intersection { cycle, movements, conflicts: [], stages, intergreens }
 }
 
 // Each crossing is at its minimum, so the bus's two greens can only grow together.
