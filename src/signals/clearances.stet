@@ -7,12 +7,12 @@ pub fn Intergreen.separates(self, ending: Stage, starting: Stage) -> Bool {
   ending.serves(@from) and starting.serves(@to)
 }
 
-// The longest intergreen from a stage to the next.
+internal fn longest(entries: [Intergreen], ending: Stage, starting: Stage) -> Intergreen? {
+  entries.filter(entry => entry.separates(ending, starting)).max_by(entry => entry.seconds)
+}
+
 fn Intersection.longest_after(self, at: Size) -> Intergreen? {
-  next = next_stage(at, @stages.size)
-  @intergreens
-    .filter(entry => entry.separates(@stages[at], @stages[next]))
-    .max_by(entry => entry.seconds)
+  longest(@intergreens, @stages[at], @stages[next_stage(at, @stages.size)])
 }
 
 // Whether a clearance of this length keeps every intergreen from a stage to the next.

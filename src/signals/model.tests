@@ -2,7 +2,9 @@
 // second. A timing is a green time for each stage.
 
 import random
-import ./intersection { Crossing, Intersection, Meters, MetersPerSecond, Movement, Stage, Traffic }
+import ./intersection {
+  Crossing, Intergreen, Intersection, Meters, MetersPerSecond, Movement, Stage, Traffic,
+}
 
 // An intersection that's small enough to search. Its movements may be in any set of stages.
 pub fn small_site(seed: u64) -> Intersection {
@@ -38,6 +40,33 @@ pub fn small_site(seed: u64) -> Intersection {
 
   cycle = stages.sum(stage => stage.clearance + 1) + rng.below(13)
   Intersection { cycle, movements, conflicts, stages }
+}
+
+// A small intersection with a table. Its intergreens are long where a stage lies between the two.
+pub fn site_with_intergreens(seed: u64) -> Intersection {
+  var site = small_site(seed), rng = random.new(~seed)
+  site.cycle += rng.below(5)
+  shortest = List.filled(site.stages.size, 1)
+  var intergreens = List<Intergreen>()
+  for one, from in site.movements {
+    for other, to in site.movements {
+      if are_green_together(site, shortest, one, other) or rng.below(4) == 0 { continue }
+      var entry = Intergreen { from: from.name(), to: to.name(), seconds: rng.below(12) }
+      for at, stage in site.stages {
+        if is_across(site, at, entry) { entry.seconds = min(entry.seconds, stage.clearance) }
+      }
+
+      intergreens.push(entry)
+    }
+  }
+
+  rng.shuffle(edit intergreens)
+  Intersection { ..site, intergreens }
+}
+
+fn is_across(site: Intersection, stage: Size, entry: Intergreen) -> Bool {
+  site.stages[stage].movements.has(entry.from)
+    and site.stages[(stage + 1) % site.stages.size].movements.has(entry.to)
 }
 
 // Equally busy buses that are each in three of seven stages. They overlap so much that whole
@@ -110,6 +139,25 @@ pub fn totals(site: Intersection, timing: [Int]) -> List<Int> {
   )
 }
 
+// The fewest seconds that ever lie between a green second of `from` and a later one of `to`.
+pub fn gets(site: Intersection, timing: [Int], entry: Intergreen) -> Int {
+  from = lights(site, timing, position(site, entry.from))
+  to = lights(site, timing, position(site, entry.to))
+  var fewest = from.size
+  for second, is_green in from {
+    if not is_green { continue }
+    var waited = 0
+    while not to[(second + 1 + waited) % to.size] { waited += 1 }
+    fewest = min(fewest, waited)
+  }
+
+  fewest
+}
+
+fn position(site: Intersection, name: Str) -> Size {
+  site.movements.find_where(movement => movement.name() == name) else panic("the name is known")
+}
+
 fn is_long_enough(movement: Movement, seconds: Int) -> Bool {
   match movement {
     :car(traffic) | :bus(traffic) => seconds >= traffic.minimum
@@ -128,7 +176,7 @@ fn is_safe(site: Intersection, timing: [Int]) -> Bool {
     }
   }
 
-  true
+  site.intergreens.all(entry => gets(site, timing, entry) >= entry.seconds)
 }
 
 fn splits(seconds: Int, parts: Int) -> List<List<Int>> {

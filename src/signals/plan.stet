@@ -2,9 +2,10 @@
 
 part controller, controller_lemmas
 
+import ./gaps
 import ./sharing { Budget }
 import ./intersection { Intersection, Mistake, Traffic }
-import ./ring { Span }
+import ./ring { Need, Span }
 import ./runs { keeps_minimums }
 
 // Only this module can make a Plan, and it has to prove these claims of each.
@@ -35,7 +36,7 @@ pub fn draft(site: Intersection) -> Plan fails Mistake | CycleTooShort {
   }
 
   site.check()
-  minimums = runs.minimums(site)
+  minimums = reserved(site)
   starts = ring.place(minimums, site.stages.size, site.cycle) else fail CycleTooShort {
     cycle: site.cycle,
     required: ring.shortest_cycle(minimums, site.stages.size),
@@ -46,11 +47,18 @@ pub fn draft(site: Intersection) -> Plan fails Mistake | CycleTooShort {
   Plan { site, starts: budget.starts }
 }
 
+// From here on, the green that an intergreen needs is just one more minimum.
+fn reserved(site: Intersection) -> List<Need> {
+  var needs = runs.minimums(site)
+  for ending in 0..site.stages.size { needs += gaps.needs_after(site, ending) }
+  needs
+}
+
 // Retimes the same cycle, to give a movement as many of the extra seconds as the minimums allow.
 internal fn Plan.with_priority(self, movement: Size, extra: Size) -> Plan {
   claim result.site == @site
 
-  var budget = Budget(@site, runs.minimums(@site), @starts)
+  var budget = Budget(@site, reserved(@site), @starts)
   budget.give_priority(movement, extra)
   Plan { site: @site, starts: budget.starts }
 }

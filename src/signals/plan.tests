@@ -1,6 +1,6 @@
 import ./intersection { Crossing, Movement, Traffic }
 import ./model
-import ./samples { car, crossing, site }
+import ./samples { car, crossing, intergreen, site }
 
 fn green(start: Int, seconds: Int) -> Green { Green { start, seconds } }
 
@@ -41,6 +41,30 @@ test "a crossing that's green twice gets its whole minimum both times" {
   expect draft(site(67, movements, "walk | a | walk | b")) fails CycleTooShort { required: 68, .. }
   expect draft(site(68, movements, "walk | a | walk | b")).greens(0)
     == [green(0, 17), green(34, 17)]
+}
+
+fn stage_greens(small: Intersection) -> List<Int> {
+  draft(small).stages().map(stage => stage.green)
+}
+
+test "the stages between two movements get the green that their intergreen needs" {
+  (sequence, greens) = each<(Str, List<Int>)>(
+    ("walk | | road", [17, 16, 51]),
+    ("| road | walk", [16, 51, 17]),
+    ("road | walk |", [51, 17, 16]),
+    ("| road | walk |", [7, 51, 17, 7]),
+    ("walk | | road | walk | | road", [17, 16, 6, 17, 16, 6]),
+  )
+  movements = [car("road", 900, minimum: 1), crossing("walk", 12)]
+  expect stage_greens(site(90, movements, sequence, 2, [intergreen("walk", "road", 20)])) == greens
+}
+
+test "the required cycle counts the intergreens, however long they are" {
+  (seconds, required) = each((0, 31), (5, 31), (6, 32), (3600, 3626))
+  entries = [intergreen("walk", "road", seconds)]
+  tight = site(30, [car("road", 900), crossing("walk", 12)], "walk | | road", 2, entries)
+  asked = draft(tight).site.cycle catch CycleTooShort(refusal) { refusal.required }
+  expect asked == required
 }
 
 test "a conflict is refused just when the two would be green together" (seed: u64) {
@@ -94,6 +118,10 @@ test "no timing that keeps the minimums is fairer than the plan" (seed: u64) {
   compare_with_model(model.small_site(seed))
 }
 
+test "no timing that keeps the minimums and intergreens is fairer than the plan" (seed: u64) {
+  compare_with_model(model.site_with_intergreens(seed))
+}
+
 test "a case that was unfair when seconds couldn't move between a movement's greens" {
   movements: List<Movement> = [
     :car(Traffic { name: "a", count: 500, lane_capacity: 900, minimum: 3 }),
@@ -109,6 +137,11 @@ test "a case that was unfair when seconds couldn't move between a movement's gre
 test "the model agrees on thousands of intersections" {
   set_time_limit(120s)
   for seed in 0..3000 { compare_with_model(model.small_site(u64(seed))) }
+}
+
+test "the model agrees on thousands of intersections with intergreens" {
+  set_time_limit(120s)
+  for seed in 0..3000 { compare_with_model(model.site_with_intergreens(u64(seed))) }
 }
 
 // Minimums decide most of a small intersection's timing, and loads decide most of these.

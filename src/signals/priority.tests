@@ -1,7 +1,7 @@
 import ./intersection { Crossing, Intersection, Movement, Traffic }
 import ./model
 import ./plan { CycleTooShort, draft }
-import ./samples { bus, car, crossing, site }
+import ./samples { bus, car, crossing, intergreen, site }
 
 fn change(movement: Size, before: Int, after: Int) -> Change { Change { movement, before, after } }
 
@@ -56,6 +56,12 @@ test "a crossing can pay what it has above its minimum, and no more" {
   movements = [bus("bus", 10), car("side", 900), crossing("walk", 24)]
   extension = extend(draft(site(60, movements, "bus | side walk")), "bus", 30)
   expect extension.payers == [change(1, 43, 27), change(2, 43, 27)]
+}
+
+test "an extension can't take the green that an intergreen needs" {
+  movements = [bus("bus", 10), crossing("walk", 12), car("side", 900)]
+  base = draft(site(90, movements, "bus | walk | side", 2, [intergreen("walk", "bus", 24)]))
+  expect extend(base, "bus", 3600).plan.stages().map(stage => stage.green) == [47, 17, 20]
 }
 
 test "only a bus can have priority" {
@@ -177,6 +183,13 @@ test "the model agrees on thousands of extensions" {
   set_time_limit(120s)
   for seed in 0..5000 {
     compare_with_model(model.small_site(u64(seed)), 1 + seed % 4)
+  }
+}
+
+test "the model agrees on thousands of extensions with intergreens" {
+  set_time_limit(120s)
+  for seed in 0..3000 {
+    compare_with_model(model.site_with_intergreens(u64(seed)), 1 + seed % 6)
   }
 }
 
