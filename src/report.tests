@@ -49,9 +49,9 @@ test "a name can't add a line to the report, or send the terminal a command" {
 
 fn expected_stages(small: Intersection, timing: [Int]) -> List<Text> {
   var lines: List<Text> = ["Stage Start Green Clearance"], now = 0
-  for at, stage in small.stages {
-    lines.push("{stage.name} {now} {timing[at]} {stage.clearance}")
-    now += timing[at] + stage.clearance
+  for at, clearance in model.clearances(small) {
+    lines.push("{small.stages[at].name} {now} {timing[at]} {clearance}")
+    now += timing[at] + clearance
   }
 
   lines

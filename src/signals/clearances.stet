@@ -24,16 +24,64 @@ pub spec fn Intersection.is_cleared_in(self, at: Size, seconds: Int) -> Bool {
   }
 }
 
+// The clearance that's in use after a stage.
+pub spec fn Intersection.clearance(self, at: Int) -> Seconds {
+  if not 0 <= at < @stages.size { return 0 }
+  @stages[at].clearance else @longest_after(at)?.seconds else 0
+}
+
+internal spec fn Intersection.has_clearances(self, clearances: [Seconds]) -> Bool {
+  clearances.size == @stages.size and every at, seconds in clearances { seconds == @clearance(at) }
+}
+
+internal fn Intersection.clearances(self) -> List<Seconds> {
+  claim @has_clearances(result)
+
+  List.filled_by(@stages.size, at => @stages[at].clearance else @longest_after(at)?.seconds else 0)
+}
+
+// Each one that's given is long enough, and one is only left out if the table is full.
 pub spec fn Intersection.has_sound_clearances(self) -> Bool {
-  every at, stage in @stages { @is_cleared_in(at, stage.clearance) }
+  every at, stage in @stages {
+    if stage.clearance is some(given) { @is_cleared_in(at, given) } else { @has_full_table() }
+  }
+}
+
+// There are intergreens, and every conflicting pair has one in both directions.
+pub spec fn Intersection.has_full_table(self) -> Bool {
+  @intergreens.size > 0
+    and (every entry in @intergreens { @has_intergreen(entry.to, entry.from) })
+    and every pair in @conflicts {
+      @has_intergreen(pair.0, pair.1) and @has_intergreen(pair.1, pair.0)
+    }
+}
+
+pub spec fn Intersection.has_intergreen(self, from: Str, to: Str) -> Bool {
+  any entry in @intergreens { entry.is_for(from, to) }
 }
 
 fn Intersection.check_clearances(self) fails Mistake {
   claim succeeds == @has_sound_clearances()
 
   for at, stage in @stages {
-    if @longest_after(at) is some(needed) and stage.clearance < needed.seconds {
+    given = stage.clearance else continue
+    if @longest_after(at) is some(needed) and given < needed.seconds {
       fail :short_clearance(stage.name, needed)
     }
+  }
+
+  if @stages.first_where(each => each.clearance is none) is some(stage) {
+    if @intergreens.is_empty() { fail :missing_clearance(stage.name) }
+    @check_both_directions()
+  }
+}
+
+// A direction that's missing would otherwise be worked out as needing no clearance at all.
+fn Intersection.check_both_directions(self) fails Mistake {
+  pairs: List<(Text, Text)> = @intergreens.map(entry => (entry.from, entry.to))
+  directions = Set.of(pairs)
+  for (one, other) in @conflicts + pairs {
+    if not directions.has((one, other)) { fail :missing_intergreen(one, other) }
+    if not directions.has((other, one)) { fail :missing_intergreen(other, one) }
   }
 }

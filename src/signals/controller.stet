@@ -62,7 +62,7 @@ pub proof fn greens_match_the_table(plan: Plan, movement: Size, second: Int) {
   prove shows_green(plan.site, plan.stages(), name, second)
     == (stages[at].serves(name) and plan.stays_green(at, name, second))
   prove every span: Span {
-    if runs.is_run(stages, name, span) {
+    if runs.is_run(plan.site, name, span) {
       plan.green_of(span).covers(second, plan.site.cycle)
         == (span.has(at) and plan.stays_green(at, name, second))
     }
@@ -71,7 +71,7 @@ pub proof fn greens_match_the_table(plan: Plan, movement: Size, second: Int) {
   }
 
   if stages[at].serves(name) {
-    prove runs.spans_of(stages, name).has(runs.run_through(stages, name, at))
+    prove runs.spans_of(plan.site, plan.clearances, name).has(runs.run_through(plan.site, name, at))
   }
 }
 

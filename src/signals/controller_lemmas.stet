@@ -13,13 +13,13 @@ spec fn Plan.stage_at(self, second: Int) -> Size {
 
 spec fn Plan.stays_green(self, at: Size, name: Str, second: Int) -> Bool {
   at < @site.stages.size
-    and (second < @end_of(at) - @site.stages[at].clearance
+    and (second < @end_of(at) - @site.clearance(at)
       or @site.stages[if at + 1 < @site.stages.size { at + 1 } else { 0 }].serves(name))
 }
 
 proof fn stages_are_in_order(plan: Plan) {
   claim plan.starts.is_sorted()
-  claim every at, stage in plan.site.stages { plan.starts[at] + stage.clearance < plan.end_of(at) }
+  claim every at, start in plan.starts { start + plan.site.clearance(at) < plan.end_of(at) }
 }
 
 proof fn one_row_holds(plan: Plan, second: Int) {
@@ -28,7 +28,7 @@ proof fn one_row_holds(plan: Plan, second: Int) {
 }
 
 proof fn run_covers(plan: Plan, name: Str, span: Span, second: Int) {
-  require runs.is_run(plan.site.stages, name, span), 0 <= second < plan.site.cycle
+  require runs.is_run(plan.site, name, span), 0 <= second < plan.site.cycle
   claim plan.green_of(span).covers(second, plan.site.cycle)
     == (span.has(plan.stage_at(second)) and plan.stays_green(plan.stage_at(second), name, second))
 
@@ -51,7 +51,7 @@ proof fn greens_are_apart(plan: Plan, movement: Size) {
   stages_are_in_order(plan)
   (stages, name) = (plan.site.stages, plan.site.movements[movement].name())
   prove every a: Span, b: Span {
-    if runs.is_run(stages, name, a) and runs.is_run(stages, name, b) and a.from < b.from {
+    if runs.is_run(plan.site, name, a) and runs.is_run(plan.site, name, b) and a.from < b.from {
       plan.green_of(a).start + plan.green_of(a).seconds <= plan.green_of(b).start
         and plan.green_of(b).start + plan.green_of(b).seconds
           <= plan.green_of(a).start + plan.site.cycle

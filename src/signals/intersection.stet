@@ -35,8 +35,8 @@ pub data Crossing {
 
 pub type Movement = car(Traffic) | bus(Traffic) | pedestrian(Crossing)
 
-// The clearance follows the stage's green.
-pub data Stage { name: Name, movements: List<Text>, clearance: Seconds }
+// The clearance follows the stage's green. If it's left out, the intergreens decide it.
+pub data Stage { name: Name, movements: List<Text>, clearance: Seconds? = none }
 
 // At least this long passes from the end of every green of `from` to the next start of `to`'s.
 pub data Intergreen { from: Text, to: Text, seconds: Seconds }
@@ -50,6 +50,7 @@ pub data Intersection {
 }
 
 pub Movement is Json { tag = :member("type") }
+pub Stage is Json { null_is_none = false }
 pub Intersection is Json
 
 pub fn Movement.name(self) -> Str {
@@ -94,6 +95,8 @@ pub type Mistake =
   | conflict(stage: Text, one: Text, other: Text)
   | repeated_intergreen(from: Text, to: Text)
   | short_clearance(stage: Text, needed: Intergreen)
+  | missing_clearance(stage: Text)
+  | missing_intergreen(from: Text, to: Text)
 
 pub Mistake is Shown {
   fn text(self) -> Text {
@@ -110,6 +113,10 @@ pub Mistake is Shown {
       :short_clearance(stage, needed) =>
         "stage \"{stage}\" needs a clearance of {needed.seconds} s, "
           + "for the intergreen from \"{needed.from}\" to \"{needed.to}\""
+      :missing_clearance(stage) =>
+        "stage \"{stage}\" has no clearance, and there are no intergreens to work it out from"
+      :missing_intergreen(from, to) =>
+        "a clearance is left out, but there is no intergreen from \"{from}\" to \"{to}\""
     }
   }
 }

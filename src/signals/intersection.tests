@@ -73,3 +73,37 @@ test "a clearance that's too short is refused with the longest intergreen across
 test "an intergreen asks nothing of a clearance if there's a stage in between" {
   expect three_roads("a | b | c", [intergreen("a", "c", 30)], clearance: 0).check() succeeds
 }
+
+fn leaving_out(stage: Size, take roads: Intersection) -> Intersection {
+  roads.stages[stage].clearance = none
+  roads
+}
+
+test "a clearance that's left out is what its stage needs, and one that's given stays" {
+  entries = [
+    intergreen("a", "b", 6),
+    intergreen("a", "c", 7),
+    intergreen("b", "a", 30),
+    intergreen("c", "a", 4),
+  ]
+  roads = three_roads("a | b c | c", entries, clearance: 9)
+  expect leaving_out(0, roads).clearances() == [7, 9, 9]
+  expect leaving_out(1, roads).clearances() == [9, 0, 9]
+  expect leaving_out(2, roads).clearances() == [9, 9, 4]
+}
+
+test "a clearance may only be left out if every conflict has an intergreen in both directions" {
+  var roads = leaving_out(1, three_roads("a | b | c", []))
+  expect roads.check() fails :missing_clearance("2")
+  roads.intergreens.push(intergreen("a", "b", 0))
+  expect roads.check() fails :missing_intergreen("b", "a")
+  roads.intergreens.push(intergreen("b", "a", 0))
+  expect roads.check() succeeds
+
+  roads.conflicts.push(("a", "c"))
+  expect roads.check() fails :missing_intergreen("a", "c")
+  roads.intergreens.push(intergreen("a", "c", 0))
+  expect roads.check() fails :missing_intergreen("c", "a")
+  roads.intergreens.push(intergreen("c", "a", 0))
+  expect roads.check() succeeds
+}

@@ -38,30 +38,53 @@ pub fn small_site(seed: u64) -> Intersection {
     }
   }
 
-  cycle = stages.sum(stage => stage.clearance + 1) + rng.below(13)
-  Intersection { cycle, movements, conflicts, stages }
+  var site = Intersection { cycle: 1, movements, conflicts, stages }
+  site.cycle = clearances(site).sum() + stages.size + rng.below(13)
+  site
 }
 
 // A small intersection with a table. Its intergreens are long where a stage lies between the two.
+// Half of the tables are full, and some of their stages leave out the clearance.
 pub fn site_with_intergreens(seed: u64) -> Intersection {
   var site = small_site(seed), rng = random.new(~seed)
-  site.cycle += rng.below(5)
   shortest = List.filled(site.stages.size, 1)
-  var intergreens = List<Intergreen>()
+  is_full = rng.below(2) == 0
+  var stages = copy site.stages, intergreens = List<Intergreen>()
+  for edit stage in stages {
+    if is_full and rng.below(3) > 0 { stage.clearance = none }
+  }
+
   for one, from in site.movements {
     for other, to in site.movements {
-      if are_green_together(site, shortest, one, other) or rng.below(4) == 0 { continue }
+      if are_green_together(site, shortest, one, other) { continue }
+      if not is_full and rng.below(4) == 0 { continue }
       var entry = Intergreen { from: from.name(), to: to.name(), seconds: rng.below(12) }
-      for at, stage in site.stages {
-        if is_across(site, at, entry) { entry.seconds = min(entry.seconds, stage.clearance) }
+      for at, clearance in clearances(site) {
+        if is_across(site, at, entry) and entry.seconds > clearance {
+          entry.seconds = rng.below(clearance + 1)
+        }
       }
 
       intergreens.push(entry)
     }
   }
 
+  if intergreens.is_empty() { return site }
   rng.shuffle(edit intergreens)
-  Intersection { ..site, intergreens }
+  Intersection { ..site, cycle: site.cycle + rng.below(5), stages, intergreens }
+}
+
+// Each is as it's given, or else the least that keeps the intergreens to the next stage.
+pub fn clearances(site: Intersection) -> List<Int> {
+  List.filled_by(site.stages.size, at => {
+    if site.stages[at].clearance is some(given) { return given }
+    var seconds = 0
+    while site.intergreens.any(entry => entry.seconds > seconds and is_across(site, at, entry)) {
+      seconds += 1
+    }
+
+    seconds
+  })
 }
 
 fn is_across(site: Intersection, stage: Size, entry: Intergreen) -> Bool {
@@ -114,9 +137,9 @@ fn draw_crossing(edit rng: random.Rng, name: Str) -> Crossing {
 pub fn lights(site: Intersection, timing: [Int], movement: Size) -> List<Bool> {
   is_in = site.stages.map(stage => stage.movements.has(site.movements[movement].name()))
   var seconds = List<Bool>()
-  for at, stage in site.stages {
+  for at, clearance in clearances(site) {
     seconds.grow_by(timing[at], is_in[at])
-    seconds.grow_by(stage.clearance, is_in[at] and is_in[(at + 1) % is_in.size])
+    seconds.grow_by(clearance, is_in[at] and is_in[(at + 1) % is_in.size])
   }
 
   seconds
@@ -193,8 +216,7 @@ fn splits(seconds: Int, parts: Int) -> List<List<Int>> {
 }
 
 pub fn safe_timings(site: Intersection, cycle: Int) -> List<List<Int>> {
-  splits(cycle - site.stages.sum(stage => stage.clearance), site.stages.size)
-    .filter(timing => is_safe(site, timing))
+  splits(cycle - clearances(site).sum(), site.stages.size).filter(timing => is_safe(site, timing))
 }
 
 pub fn load(site: Intersection, movement: Size, green: Int) -> F64 {

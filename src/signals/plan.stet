@@ -4,13 +4,14 @@ part controller, controller_lemmas
 
 import ./gaps
 import ./sharing { Budget }
-import ./intersection { Intersection, Mistake, Traffic }
+import ./intersection { Intersection, Mistake, Seconds, Traffic }
 import ./ring { Need, Span }
 import ./runs { keeps_minimums }
 
 // Only this module can make a Plan, and it has to prove these claims of each.
-pub type Plan { pub readonly site: Intersection, starts: List<Size> }
+pub type Plan { pub readonly site: Intersection, clearances: List<Seconds>, starts: List<Size> }
   claim @site.is_sound()
+  claim @site.has_clearances(@clearances)
   claim keeps_minimums(@site, @starts, @site.cycle)
 
 pub data CycleTooShort { cycle: Int, required: Int }
@@ -36,21 +37,24 @@ pub fn draft(site: Intersection) -> Plan fails Mistake | CycleTooShort {
   }
 
   site.check()
-  minimums = reserved(site)
+  clearances = site.clearances()
+  minimums = reserved(site, clearances)
   starts = ring.place(minimums, site.stages.size, site.cycle) else fail CycleTooShort {
     cycle: site.cycle,
     required: ring.shortest_cycle(minimums, site.stages.size),
   }
 
-  var budget = Budget(site, minimums, starts)
+  var budget = Budget(site, clearances, minimums, starts)
   budget.share_out()
-  Plan { site, starts: budget.starts }
+  Plan { site, clearances, starts: budget.starts }
 }
 
 // From here on, the green that an intergreen needs is just one more minimum.
-fn reserved(site: Intersection) -> List<Need> {
-  var needs = runs.minimums(site)
-  for ending in 0..site.stages.size { needs += gaps.needs_after(site, ending) }
+fn reserved(site: Intersection, clearances: [Seconds]) -> List<Need> {
+  proved require site.has_clearances(clearances)
+
+  var needs = runs.minimums(site, clearances)
+  for ending in 0..site.stages.size { needs += gaps.needs_after(site, clearances, ending) }
   needs
 }
 
@@ -58,9 +62,9 @@ fn reserved(site: Intersection) -> List<Need> {
 internal fn Plan.with_priority(self, movement: Size, extra: Size) -> Plan {
   claim result.site == @site
 
-  var budget = Budget(@site, reserved(@site), @starts)
+  var budget = Budget(@site, @clearances, reserved(@site, @clearances), @starts)
   budget.give_priority(movement, extra)
-  Plan { site: @site, starts: budget.starts }
+  Plan { site: @site, clearances: @clearances, starts: budget.starts }
 }
 
 pub data StageTiming { name: Text, start: Int, green: Int, clearance: Int }
@@ -71,7 +75,7 @@ pub fn Plan.stages(self) -> List<StageTiming> {
   claim every at, stage in result {
     stage.name == @site.stages[at].name
       and stage.green >= 1
-      and stage.clearance == @site.stages[at].clearance
+      and stage.clearance == @site.clearance(at)
   }
 
   // Each stage starts as the clearance before it ends, and the last one ends with the cycle.
@@ -85,12 +89,12 @@ pub fn Plan.stages(self) -> List<StageTiming> {
   for at, stage in @site.stages {
     invariant timings.sum(each => each.green + each.clearance) == (@starts.get(at) else @site.cycle)
 
-    green = runs.stage_span(@site.stages, at).green(@starts, @site.cycle)
+    green = runs.stage_span(at, @site.stages.size, @clearances[at]).green(@starts, @site.cycle)
     timings.push(StageTiming {
       name: stage.name,
       start: @starts[at],
       green,
-      clearance: stage.clearance,
+      clearance: @clearances[at],
     })
   }
 
@@ -107,7 +111,7 @@ pub fn Plan.greens(self, movement: Size) -> List<Green> {
   claim every green in result { green.seconds >= @site.movements[movement].minimum() }
   claim every green in result { green.fits_in(@site.cycle) } by { stages_are_in_order(self) }
 
-  runs.spans_of(@site.stages, @site.movements[movement].name()).map(span => @green_of(span))
+  runs.spans_of(@site, @clearances, @site.movements[movement].name()).map(span => @green_of(span))
 }
 
 fn Plan.green_of(self, span: Span) -> Green {

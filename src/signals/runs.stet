@@ -3,12 +3,13 @@
 // A run is one unbroken green of a movement. It lasts through consecutive stages and the clearances
 // between them, and may wrap from the last stage to the first.
 
-import ./intersection { Intersection, Movement, Stage }
+import ./intersection { Intersection, Movement, Seconds }
 import ./ring { Need, Span, next_stage, previous_stage }
 
 // The movement is in every stage of the span, and stops for the last one's clearance unless it
 // never stops at all.
-internal spec fn is_run(stages: [Stage], name: Str, span: Span) -> Bool {
+internal spec fn is_run(site: Intersection, name: Str, span: Span) -> Bool {
+  stages = site.stages
   span.from < stages.size
     and span.until < stages.size
     and (every at, stage in stages {
@@ -19,15 +20,16 @@ internal spec fn is_run(stages: [Stage], name: Str, span: Span) -> Bool {
     } else {
       not stages[previous_stage(span.from, stages.size)].serves(name)
         and not stages[span.until].serves(name)
-        and span.clearance == stages[previous_stage(span.until, stages.size)].clearance
+        and span.clearance == site.clearance(previous_stage(span.until, stages.size))
     }
 }
 
 // The run that a movement's stage is part of.
-internal spec fn run_through(stages: [Stage], name: Str, at: Size) -> Span {
-  require at < stages.size and stages[at].serves(name)
-  claim is_run(stages, name, result) and result.has(at)
+internal spec fn run_through(site: Intersection, name: Str, at: Size) -> Span {
+  require at < site.stages.size and site.stages[at].serves(name)
+  claim is_run(site, name, result) and result.has(at)
 
+  stages = site.stages
   first_red = stages.find_where(stage => not stage.serves(name))
     else return Span { from: 0, until: 0, clearance: 0 }
   last_red = stages.find_last_where(stage => not stage.serves(name)) else first_red
@@ -41,22 +43,24 @@ internal spec fn run_through(stages: [Stage], name: Str, at: Size) -> Span {
   Span {
     from: next_stage(red_before, stages.size),
     until,
-    clearance: stages[previous_stage(until, stages.size)].clearance,
+    clearance: site.clearance(previous_stage(until, stages.size)),
   }
 }
 
-internal fn spans_of(stages: [Stage], name: Str) -> List<Span> {
-  require stages.size > 0
-  claim every span in result { is_run(stages, name, span) }
-  claim if stages.any(stage => stage.serves(name)) { result.size > 0 }
+internal fn spans_of(site: Intersection, clearances: [Seconds], name: Str) -> List<Span> {
+  require site.stages.size > 0
+  proved require site.has_clearances(clearances)
+  claim every span in result { is_run(site, name, span) }
+  claim if site.stages.any(stage => stage.serves(name)) { result.size > 0 }
   claim every span: Span {
-    if is_run(stages, name, span) { result.has(span) }
+    if is_run(site, name, span) { result.has(span) }
   }
 
   claim every later in 0..result.size {
     every earlier in 0..later { result[earlier].from < result[later].from }
   }
 
+  stages = site.stages
   first_red = stages.find_where(stage => not stage.serves(name))
     else return [Span { from: 0, until: 0, clearance: 0 }]
 
@@ -70,7 +74,7 @@ internal fn spans_of(stages: [Stage], name: Str) -> List<Span> {
     }
 
     invariant every span: Span {
-      if is_run(stages, name, span) and span.from < from { spans.has(span) }
+      if is_run(site, name, span) and span.from < from { spans.has(span) }
     }
 
     invariant every span in spans { span.from < from }
@@ -82,18 +86,14 @@ internal fn spans_of(stages: [Stage], name: Str) -> List<Span> {
       first_red
     }
 
-    spans.push(Span {
-      from,
-      until,
-      clearance: stages[previous_stage(until, stages.size)].clearance,
-    })
+    spans.push(Span { from, until, clearance: clearances[previous_stage(until, stages.size)] })
   }
 
   spans
 }
 
-internal fn stage_span(stages: [Stage], at: Size) -> Span {
-  Span { from: at, until: next_stage(at, stages.size), clearance: stages[at].clearance }
+internal fn stage_span(at: Size, stage_count: Size, clearance: Seconds) -> Span {
+  Span { from: at, until: next_stage(at, stage_count), clearance }
 }
 
 // Starting the stages at these seconds shows each of them, and gives every green its minimum.
@@ -101,41 +101,46 @@ internal spec fn keeps_minimums(site: Intersection, starts: [Size], cycle: Int) 
   starts.size == site.stages.size > 0
     and starts[0] == 0
     and (every start in starts { start <= cycle })
-    and (every at in 0..site.stages.size { stage_span(site.stages, at).length(starts, cycle) >= 1 })
+    and (every at in 0..site.stages.size {
+      stage_span(at, site.stages.size, site.clearance(at)).length(starts, cycle) >= 1
+    })
     and every movement in site.movements {
       every span: Span {
-        if is_run(site.stages, movement.name(), span) {
-          span.length(starts, cycle) >= movement.minimum()
-        }
+        if is_run(site, movement.name(), span) { span.length(starts, cycle) >= movement.minimum() }
       }
     }
 }
 
 // Returns the needs that a timing meets just when it keeps the minimums.
-internal fn minimums(site: Intersection) -> List<Need> {
+internal fn minimums(site: Intersection, clearances: [Seconds]) -> List<Need> {
   require site.stages.size > 0
+  proved require site.has_clearances(clearances)
   claim every starts: [Size], cycle: Int {
     ring.meets(starts, result, site.stages.size, cycle) == keeps_minimums(site, starts, cycle)
   }
 
-  for_stages =
-    List.filled_by(site.stages.size, at => Need { span: stage_span(site.stages, at), seconds: 1 })
-  for_movements = site.movements.flat_map(movement => needs_of(site.stages, movement))
+  for_stages = List.filled_by(site.stages.size, at => Need {
+    span: stage_span(at, site.stages.size, clearances[at]),
+    seconds: 1,
+  })
+
+  for_movements = site.movements.flat_map(movement => needs_of(site, clearances, movement))
   for_stages + for_movements
 }
 
-fn needs_of(stages: [Stage], movement: Movement) -> List<Need> {
-  require stages.size > 0
+fn needs_of(site: Intersection, clearances: [Seconds], movement: Movement) -> List<Need> {
+  require site.stages.size > 0
+  proved require site.has_clearances(clearances)
   claim every need in result {
-    is_run(stages, movement.name(), need.span) and need.seconds == movement.minimum()
+    is_run(site, movement.name(), need.span) and need.seconds == movement.minimum()
   }
 
   claim every span: Span {
-    if is_run(stages, movement.name(), span) {
+    if is_run(site, movement.name(), span) {
       result.has(Need { span, seconds: movement.minimum() })
     }
   }
 
   seconds = movement.minimum()
-  spans_of(stages, movement.name()).map(span => Need { span, seconds })
+  spans_of(site, clearances, movement.name()).map(span => Need { span, seconds })
 }

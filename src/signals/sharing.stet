@@ -4,7 +4,7 @@
 // a promise calls for it, so a movement that spans several ends up with its seconds in whichever of
 // them the others can use too.
 
-import ./intersection { Intersection, Movement }
+import ./intersection { Intersection, Movement, Seconds }
 import ./promises { Promise }
 import ./ring { Need }
 import ./runs
@@ -12,8 +12,10 @@ import ./runs
 // A bidder for spare seconds. `ceiling` is the most that its promise could still reach.
 type Account { promise: Promise, ceiling: Int, count: Int = 0, capacity: Int = 1 }
 
-fn movement_account(site: Intersection, movement: Movement) -> Account {
-  spans = runs.spans_of(site.stages, movement.name())
+fn movement_account(site: Intersection, clearances: [Seconds], movement: Movement) -> Account {
+  proved require site.has_clearances(clearances)
+
+  spans = runs.spans_of(site, clearances, movement.name())
   seconds = spans.size * movement.minimum()
   account = Account { promise: Promise { spans, seconds }, ceiling: site.cycle }
   match movement {
@@ -28,8 +30,8 @@ fn movement_account(site: Intersection, movement: Movement) -> Account {
   }
 }
 
-fn stage_account(site: Intersection, stage: Size) -> Account {
-  promise = Promise { spans: [runs.stage_span(site.stages, stage)], seconds: 1 }
+fn stage_account(site: Intersection, stage: Size, clearance: Seconds) -> Account {
+  promise = Promise { spans: [runs.stage_span(stage, site.stages.size, clearance)], seconds: 1 }
   Account { promise, ceiling: site.cycle }
 }
 
@@ -54,13 +56,19 @@ internal type Budget {
   claim ring.meets(@starts, @minimums, @stage_count, @cycle)
 
 // Reserves the minimums, given any timing that keeps them.
-internal fn Budget.new(site: Intersection, minimums: [Need], starts: [Size]) -> Budget {
+internal fn Budget.new(
+  site: Intersection,
+  clearances: [Seconds],
+  minimums: [Need],
+  starts: [Size],
+) -> Budget {
+  proved require site.has_clearances(clearances)
   proved require ring.meets(starts, minimums, site.stages.size, site.cycle)
 
   stage_count = site.stages.size
   movement_count = site.movements.size
-  accounts = site.movements.map(movement => movement_account(site, movement))
-    + List.filled_by(stage_count, stage => stage_account(site, stage))
+  accounts = site.movements.map(movement => movement_account(site, clearances, movement))
+    + List.filled_by(stage_count, stage => stage_account(site, stage, clearances[stage]))
   Budget { cycle: site.cycle, stage_count, minimums, starts, movement_count, accounts }
 }
 
