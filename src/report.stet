@@ -10,7 +10,9 @@ pub fn timings(plan: Plan) -> Text {
   green = plan.stages().sum(stage => stage.green)
   clearance = plan.stages().sum(stage => stage.clearance)
   heading = "Cycle {plan.site.cycle} s: {green} s of green and {clearance} s of clearance\n"
-  [heading, stage_table(plan), movement_table(plan)].join("\n")
+  var sections: List<Text> = [heading, stage_table(plan), movement_table(plan)]
+  if not plan.site.intergreens.is_empty() { sections.push(intergreen_table(plan)) }
+  sections.join("\n")
 }
 
 fn stage_table(plan: Plan) -> Text {
@@ -37,6 +39,17 @@ fn movement_table(plan: Plan) -> Text {
   }
 
   unicode.format_table(rows, [:left, :left, :left, :right, :right, :right])
+}
+
+fn intergreen_table(plan: Plan) -> Text {
+  var rows: List<List<Text>> = [["From", "To", "Needs", "Gets"]]
+  for entry in plan.intergreens() {
+    var row: List<Text> = [entry.from, entry.to, "{entry.needs}", "{entry.gets}"]
+    if entry.gets == entry.needs { row.push("tight") }
+    rows.push(row)
+  }
+
+  unicode.format_table(rows, [:left, :left, :right, :right])
 }
 
 table kind(movement: Movement) -> Str {

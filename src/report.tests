@@ -2,7 +2,7 @@ import ./signals/intersection { Intersection, PositiveSeconds }
 import ./signals/model
 import ./signals/plan { CycleTooShort, draft }
 import ./signals/priority { extend }
-import ./signals/samples { bus, car, crossing, site }
+import ./signals/samples { bus, car, crossing, intergreen, site }
 
 // The report's lines, with one space between words.
 fn lines_of(report: Str) -> List<Text> { report.lines().map(line => line.words().list().join(" ")) }
@@ -40,6 +40,7 @@ test "a name can't add a line to the report, or send the terminal a command" {
   var odd = site(80, [car("a", 900), bus(name, 1)], "a |")
   odd.stages[1].name = name
   odd.stages[1].movements = [name]
+  odd.intergreens = [intergreen(name, "a", 5), intergreen("a", name, 5)]
   base = draft(odd)
   report = timings(base) + cost(base, extend(base, name, 5))
   expect not report.contains("b\n") and not report.contains("\u{1b}")
@@ -104,6 +105,13 @@ fn expected_timings(small: Intersection, timing: [Int]) -> List<Text> {
     lines.push("{movement.name()} {word} {intervals} {green} {movement.minimum()}{load}")
   }
 
+  if not small.intergreens.is_empty() { lines += ["", "From To Needs Gets"] }
+  for entry in small.intergreens {
+    gets = model.gets(small, timing, entry)
+    remark = if gets == entry.seconds { " tight" } else { "" }
+    lines.push("{entry.from} {entry.to} {entry.seconds} {gets}{remark}")
+  }
+
   lines
 }
 
@@ -143,8 +151,7 @@ fn expected_cost(
   lines + expected_stages(small, extended)
 }
 
-fn compare_with_model(seed: u64, seconds: PositiveSeconds) {
-  small = model.small_site(seed)
+fn compare_with_model(small: Intersection, seconds: PositiveSeconds) {
   base = draft(small) catch CycleTooShort(_) { return }
   timing = base.stages().map(stage => stage.green)
   expect lines_of(timings(base)) == expected_timings(small, timing)
@@ -158,10 +165,20 @@ fn compare_with_model(seed: u64, seconds: PositiveSeconds) {
 }
 
 test "the report says what the lights do" (seed: u64, seconds: PositiveSeconds) {
-  compare_with_model(seed, seconds)
+  compare_with_model(model.small_site(seed), seconds)
+  compare_with_model(model.site_with_intergreens(seed), seconds)
 }
 
 test "the model agrees on thousands of reports" {
   set_time_limit(120s)
-  for seed in 0..3000 { compare_with_model(u64(seed), 1 + seed % 4) }
+  for seed in 0..3000 {
+    compare_with_model(model.small_site(u64(seed)), 1 + seed % 4)
+  }
+}
+
+test "the model agrees on thousands of reports with intergreens" {
+  set_time_limit(120s)
+  for seed in 0..3000 {
+    compare_with_model(model.site_with_intergreens(u64(seed)), 1 + seed % 4)
+  }
 }

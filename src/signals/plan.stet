@@ -4,7 +4,7 @@ part controller, controller_lemmas
 
 import ./gaps
 import ./sharing { Budget }
-import ./intersection { Intersection, Mistake, Seconds, Traffic }
+import ./intersection { Intergreen, Intersection, Mistake, Seconds, Traffic }
 import ./ring { Need, Span }
 import ./runs { keeps_minimums }
 
@@ -144,4 +144,35 @@ pub spec fn is_load(percent: Int, traffic: Traffic, green: Int, cycle: Int) -> B
   leaving = traffic.lanes * traffic.lane_capacity * green
   (percent - 1) * leaving < 100 * arriving <= percent * leaving
     and (percent > 100) == (arriving > leaving)
+}
+
+// `gets` is the shortest time from the end of a green of `from` to the next green of `to`.
+pub data IntergreenTiming { from: Text, to: Text, needs: Int, gets: Int }
+
+// These are in the order in which they were given.
+pub fn Plan.intergreens(self) -> List<IntergreenTiming> {
+  @site.intergreens.map(entry => IntergreenTiming {
+    from: entry.from,
+    to: entry.to,
+    needs: entry.seconds,
+    gets: @shortest_gap(entry),
+  })
+}
+
+fn Plan.shortest_gap(self, entry: Intergreen) -> Int {
+  var shortest: Int = @site.cycle  // Every gap is shorter than this.
+  for ending, earlier in @site.stages {
+    if not earlier.serves(entry.from) { continue }
+    for starting, later in @site.stages {
+      if later.serves(entry.to) { shortest = min(shortest, @gap(ending, starting)) }
+    }
+  }
+
+  shortest
+}
+
+fn Plan.gap(self, ending: Size, starting: Size) -> Int {
+  green_ends = (@starts.get(ending + 1) else @site.cycle) - @clearances[ending]
+  lap = if starting <= ending { @site.cycle } else { 0 }
+  @starts[starting] + lap - green_ends
 }

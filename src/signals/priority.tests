@@ -81,6 +81,8 @@ fn compare_with_model(small: Intersection, seconds: PositiveSeconds) {
     extension = extend(base, movement.name(), seconds)
     timing = extension.plan.stages().map(stage => stage.green)
     expect safe.has(timing)
+    expect extension.plan.intergreens().map(entry => entry.gets)
+      == small.intergreens.map(entry => model.gets(small, timing, entry))
 
     after = model.totals(small, timing)
     changes = List.filled_by(after.size, each => change(each, before[each], after[each]))
