@@ -2,6 +2,7 @@ import server/scenarios { CommandResult, run_command }
 
 const example: [u8] = embed "../examples/high-street.json"
 const example_report: [u8] = embed "../examples/high-street.txt"
+const examples = embed "../examples/"
 
 fn with_tool(scene: fn()) {
   scenarios.run(main, autostart: false, files: [("site.json", example.utf8_lossy())], scene)
@@ -107,5 +108,96 @@ test "bad input is explained, and prints no plan" with scenarios {
       .contains("conflicts")
     expect run_command("missing.json").exit_code == 2
     expect run_command("site.json --cycle 0").exit_code == 2
+  })
+}
+
+fn example_file(name: Str) -> Text {
+  (_, bytes) = examples.first_where(file => file.0 == name) else panic("the example exists")
+  bytes.utf8_lossy()
+}
+
+test "the examples with intergreens print their reports" with scenarios {
+  with_tool(() => {
+    for name in ["two-stages", "early-cut-off", "stages-between"] {
+      expect run_command("-", input: example_file("{name}.json"))
+        == CommandResult { stdout: example_file("{name}.txt") }
+    }
+  })
+}
+
+test "an empty table of intergreens changes nothing" with scenarios {
+  input = example.utf8_lossy().replace(`"stages"`, `"intergreens": [], "stages"`)
+  with_tool(() => {
+    expect run_command("-", input: input) == CommandResult { stdout: example_report.utf8_lossy() }
+  })
+}
+
+test "a cycle that's too short for an intergreen is refused" with scenarios {
+  input = example_file("early-cut-off.json")
+  with_tool(() => {
+    expect run_command("- --cycle 41", input: input) == CommandResult {
+      exit_code: 1,
+      stderr: "greens: the minimums don't fit in 41 s: they require a cycle of 42 s\n",
+    }
+
+    expect run_command("- --cycle 42", input: input).exit_code == 0
+  })
+}
+
+fn expect_mistake(original: Str, changed: Str, message: Str) {
+  expect run_command("-", input: example_file("two-stages.json").replace(original, changed))
+    == CommandResult { exit_code: 2, stderr: "greens: {message}\n" }
+}
+
+test "each mistake in a table of intergreens is told in words" with scenarios {
+  (entry, message) = each(
+    (`{"from": "Main", "to": "Wlak", "seconds": 5}`, `there is no movement named "Wlak"`),
+    (`{"from": "Main", "to": "Main", "seconds": 5}`, `"Main" is said to conflict with itself`),
+    (
+      `{"from": "Main", "to": "Side", "seconds": 5}`,
+      `the intergreen from "Main" to "Side" is given twice`,
+    ),
+    (
+      `{"from": "Side", "to": "Walk", "seconds": 0}`,
+      `"Side" and "Walk" conflict, but both run in stage "B"`,
+    ),
+  )
+  with_tool(() => expect_mistake(`"seconds": 4}`, `"seconds": 4}, ` + entry, message))
+}
+
+test "each mistake in a clearance is told in words" with scenarios {
+  with_tool(() => {
+    expect_mistake(
+      `["Main"]`,
+      `["Main"], "clearance": 6`,
+      `stage "A" needs a clearance of 7 s, for the intergreen from "Main" to "Walk"`,
+    )
+    expect_mistake(
+      ",\n    " + `{"from": "Walk", "to": "Main", "seconds": 4}`,
+      "",
+      `a clearance is left out, but there is no intergreen from "Walk" to "Main"`,
+    )
+    expect_complaint(`, "clearance": 6`, "", `stage "Mill Lane" has no clearance`)
+  })
+}
+
+test "an intergreen is whole seconds up to an hour, and a null isn't taken as left out"
+    with scenarios {
+  with_tool(() => {
+    for seconds in ["-1", "3601"] {
+      expect_mistake(
+        `"seconds": 5`,
+        `"seconds": ` + seconds,
+        `"intergreens[0].seconds": must be 0 to 3600`,
+      )
+    }
+
+    expect_mistake(
+      `"seconds": 5`,
+      `"seconds": 4.5`,
+      `"intergreens[0].seconds": must be a whole number`,
+    )
+    expect_mistake(`["Main"]`, `["Main"], "clearance": null`, `"stages[0].clearance": is null`)
+    expect_complaint(`"stages"`, `"intergreens": null, "stages"`, "intergreens")
   })
 }
