@@ -1,6 +1,6 @@
 #!/usr/bin/env python3
 # Runs the built program on intersections far larger than real ones, at the longest cycle, and on
-# sequences of stages that run several times a cycle.
+# sequences of stages that run several times a cycle. Some have a full table of intergreens.
 import json
 import math
 import os
@@ -8,7 +8,7 @@ import random
 import re
 import subprocess
 from fractions import Fraction
-from itertools import combinations, groupby, permutations
+from itertools import combinations, groupby, permutations, product
 
 CYCLE = 3600
 
@@ -70,6 +70,34 @@ def repeating(seed):
     return {"cycle": cycle, "movements": movements, "conflicts": [], "stages": stages}
 
 
+# Gives every conflict an intergreen each way, and leaves the clearances to be worked out. Those that
+# have a stage in between are up to `longest`, so that many of them need green reserved.
+def with_table(site, cycle, longest):
+    rng = random.Random(0)
+    served = [stage["movements"] for stage in site["stages"]]
+    across = [set(product(one, other)) for one, other in zip(served, served[1:] + served[:1])]
+    adjacent = set().union(*across)
+    table = {
+        pair: rng.randint(0, 4 if pair in adjacent else longest)
+        for one, other in site["conflicts"]
+        for pair in [(one, other), (other, one)]
+    }
+    intergreens = [{"from": one, "to": other, "seconds": table[one, other]} for one, other in table]
+    stages = [
+        {**stage, "clearance": max((table.get(pair, 0) for pair in pairs), default=0)}
+        for stage, pairs in zip(site["stages"], across)
+    ]
+    return {**site, "cycle": cycle, "stages": stages, "intergreens": intergreens}
+
+
+# With a table, the clearances are what we expect the program to work out, so it isn't told them.
+def input_for(site):
+    if "intergreens" not in site:
+        return json.dumps(site)
+    stages = [{"name": stage["name"], "movements": stage["movements"]} for stage in site["stages"]]
+    return json.dumps({**site, "stages": stages})
+
+
 def minimum(movement):
     if movement["type"] == "pedestrian":
         return 7 + math.ceil(movement["length"] / Fraction("1.2"))
@@ -100,6 +128,27 @@ def shortest_green(seconds):
     return min(len(list(run)) for is_green, run in groupby(from_red) if is_green)
 
 
+# For each intergreen, the fewest seconds from one light's turning red to the other's turning green.
+def gaps(site, timing):
+    if "intergreens" not in site:
+        return []
+    starts, ends = {}, {}
+    for name in (movement["name"] for movement in site["movements"]):
+        seconds = lights(site, timing, name)
+        changes = [at for at in range(len(seconds)) if seconds[at] != seconds[at - 1]]
+        starts[name] = [at for at in changes if seconds[at]]
+        ends[name] = [at for at in changes if not seconds[at]]
+    return [
+        min((start - end) % site["cycle"] for end in ends[each["from"]] for start in starts[each["to"]])
+        for each in site["intergreens"]
+    ]
+
+
+def keeps_intergreens(site, timing):
+    entries = site.get("intergreens", [])
+    return all(gap >= entry["seconds"] for entry, gap in zip(entries, gaps(site, timing)))
+
+
 # Runs a table of stages as a controller would, and returns each movement's seconds of green.
 def run_table(site, table):
     rows = rows_of(table)
@@ -110,6 +159,7 @@ def run_table(site, table):
         assert start == now and green >= 1 and clearance == stage["clearance"], row
         now += green + clearance
     assert now == site["cycle"]
+    assert keeps_intergreens(site, timing_of(table))
 
     greens = {}
     for movement in site["movements"]:
@@ -144,19 +194,22 @@ def check_sharing(site, timing, totals):
         assert any(
             shortest_green(lights(site, moved, name)) < minimum(movements[name])
             for name in served[giver]
-        ), f"a second should move from stage {giver} to stage {taker}"
+        ) or not keeps_intergreens(site, moved), f"stage {giver} should give stage {taker} a second"
 
 
 # Returns each movement's seconds of green, and the parts of the report that are about extensions.
 def check_draft(site, timeout):
     printed = subprocess.run(
         [os.environ["PROGRAM"], "-"],
-        input=json.dumps(site), stdout=subprocess.PIPE, text=True, timeout=timeout, check=True,
+        input=input_for(site), stdout=subprocess.PIPE, text=True, timeout=timeout, check=True,
     ).stdout
 
     _, stage_table, movement_table, *extensions = printed.split("\n\n")
     before = run_table(site, stage_table)
     assert {row[0]: int(row[3]) for row in rows_of(movement_table)} == before
+    if "intergreens" in site:
+        gets = [int(row[3]) for row in rows_of(extensions.pop(0))]
+        assert gets == gaps(site, timing_of(stage_table))
     check_sharing(site, timing_of(stage_table), before)
     return before, extensions
 
@@ -186,3 +239,12 @@ check(intersection(30, stage_count=8, movement_count=24, scattered=True))
 # However its stages overlap, a sequence of this size is timed in a fraction of a second.
 for seed in range(200):
     check_draft(repeating(seed), timeout=10)
+
+check(with_table(intersection(1, 40, 60, scattered=False, crossing_count=20), CYCLE, longest=60))
+
+# Twelve stages and 24 movements with a full table, in a cycle of 240 s, take under a second.
+for seed, scattered in product(range(10), [False, True]):
+    site = with_table(intersection(seed, 12, 24, scattered), cycle=240, longest=20)
+    started = os.times().children_user
+    check_draft(site, timeout=10)
+    assert os.times().children_user - started < 1
