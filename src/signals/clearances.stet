@@ -2,30 +2,46 @@
 
 part of intersection
 
-// Whether it's from a movement of the first stage to a movement of the second.
-pub fn Intergreen.separates(self, ending: Stage, starting: Stage) -> Bool {
-  ending.serves(@from) and starting.serves(@to)
-}
-
+// The longest of the intergreens from any movement of one stage to any of the other.
 internal fn longest(entries: [Intergreen], ending: Stage, starting: Stage) -> Intergreen? {
-  entries.filter(entry => entry.separates(ending, starting)).max_by(entry => entry.seconds)
+  entries
+    .filter(entry => ending.serves(entry.from) and starting.serves(entry.to))
+    .max_by(entry => entry.seconds)
 }
 
 fn Intersection.longest_after(self, at: Size) -> Intergreen? {
   longest(@intergreens, @stages[at], @stages[next_stage(at, @stages.size)])
 }
 
-// Whether a clearance of this length keeps every intergreen from a stage to the next.
-pub spec fn Intersection.is_cleared_in(self, at: Size, seconds: Int) -> Bool {
-  at < @stages.size and every entry in @intergreens {
-    if entry.separates(@stages[at], @stages[next_stage(at, @stages.size)]) {
+// Whether this many seconds keep every intergreen from one stage to another.
+pub spec fn Intersection.is_enough_between(
+  self,
+  ending: Size,
+  starting: Size,
+  seconds: Int,
+) -> Bool {
+  ending < @stages.size and starting < @stages.size and every entry in @intergreens {
+    if @stages[ending].serves(entry.from) and @stages[starting].serves(entry.to) {
       entry.seconds <= seconds
     }
   }
 }
 
+pub spec fn Intersection.is_cleared_in(self, at: Size, seconds: Int) -> Bool {
+  @is_enough_between(at, next_stage(at, @stages.size), seconds)
+}
+
 // The clearance that's in use after a stage.
 pub spec fn Intersection.clearance(self, at: Int) -> Seconds {
+  // One that's given stays as it is, and one that's left out is the least that will do.
+  claim if 0 <= at < @stages.size {
+    if @stages[at].clearance is some(given) {
+      result == given
+    } else {
+      @is_cleared_in(at, result) and (result == 0 or not @is_cleared_in(at, result - 1))
+    }
+  }
+
   if not 0 <= at < @stages.size { return 0 }
   @stages[at].clearance else @longest_after(at)?.seconds else 0
 }
@@ -78,6 +94,9 @@ fn Intersection.check_clearances(self) fails Mistake {
 
 // A direction that's missing would otherwise be worked out as needing no clearance at all.
 fn Intersection.check_both_directions(self) fails Mistake {
+  require @intergreens.size > 0
+  claim succeeds == @has_full_table()
+
   pairs: List<(Text, Text)> = @intergreens.map(entry => (entry.from, entry.to))
   directions = Set.of(pairs)
   for (one, other) in @conflicts + pairs {

@@ -141,6 +141,7 @@ pub spec fn Intersection.has_sound_intergreens(self) -> Bool {
   every later, entry in @intergreens {
     @has_movement(entry.from)
       and @has_movement(entry.to)
+      and entry.from != entry.to
       and (every stage in @stages { not (stage.serves(entry.from) and stage.serves(entry.to)) })
       and every earlier in 0..later { not @intergreens[earlier].is_for(entry.from, entry.to) }
   }
@@ -192,8 +193,14 @@ fn Intersection.check_apart(self, one: Str, other: Str) fails Mistake {
 }
 
 fn Intersection.check_intergreens(self) fails Mistake {
+  claim succeeds == @has_sound_intergreens()
+
   var directions = Set<(Text, Text)>()
-  for entry in @intergreens {
+  for at, entry in @intergreens {
+    invariant every from: Text, to: Text {
+      directions.has((from, to)) == any earlier in 0..at { @intergreens[earlier].is_for(from, to) }
+    }
+
     @check_known(entry.from)
     @check_known(entry.to)
     @check_apart(entry.from, entry.to)

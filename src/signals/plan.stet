@@ -2,7 +2,7 @@
 
 part controller, controller_lemmas
 
-import ./gaps
+import ./gaps { keeps_intergreens }
 import ./sharing { Budget }
 import ./intersection { Intergreen, Intersection, Mistake, Seconds, Traffic }
 import ./ring { Need, Span }
@@ -12,7 +12,11 @@ import ./runs { keeps_minimums }
 pub type Plan { pub readonly site: Intersection, clearances: List<Seconds>, starts: List<Size> }
   claim @site.is_sound()
   claim @site.has_clearances(@clearances)
-  claim keeps_minimums(@site, @starts, @site.cycle)
+  claim is_safe(@site, @starts, @site.cycle)
+
+spec fn is_safe(site: Intersection, starts: [Size], cycle: Int) -> Bool {
+  keeps_minimums(site, starts, cycle) and keeps_intergreens(site, starts, cycle)
+}
 
 pub data CycleTooShort { cycle: Int, required: Int }
 
@@ -30,9 +34,9 @@ pub fn draft(site: Intersection) -> Plan fails Mistake | CycleTooShort {
   // The required cycle is longer than the one that was given. It works, and no shorter one does.
   claim if fails CycleTooShort(refusal) {
     refusal.required > refusal.cycle == site.cycle
-      and (any starts: [Size] { keeps_minimums(site, starts, refusal.required) })
+      and (any starts: [Size] { is_safe(site, starts, refusal.required) })
       and every starts: [Size], shorter: Int {
-        if shorter < refusal.required { not keeps_minimums(site, starts, shorter) }
+        if shorter < refusal.required { not is_safe(site, starts, shorter) }
       }
   }
 
@@ -51,10 +55,22 @@ pub fn draft(site: Intersection) -> Plan fails Mistake | CycleTooShort {
 
 // From here on, the green that an intergreen needs is just one more minimum.
 fn reserved(site: Intersection, clearances: [Seconds]) -> List<Need> {
-  proved require site.has_clearances(clearances)
+  proved require site.is_sound() and site.has_clearances(clearances)
+  claim every starts: [Size], cycle: Int {
+    ring.meets(starts, result, site.stages.size, cycle) == is_safe(site, starts, cycle)
+  }
 
   var needs = runs.minimums(site, clearances)
-  for ending in 0..site.stages.size { needs += gaps.needs_after(site, clearances, ending) }
+  for ending in 0..site.stages.size {
+    invariant every starts: [Size], cycle: Int {
+      ring.meets(starts, needs, site.stages.size, cycle)
+        == (keeps_minimums(site, starts, cycle)
+          and every done in 0..ending { gaps.keeps_after(site, starts, cycle, done) })
+    }
+
+    needs += gaps.needs_after(site, clearances, ending)
+  }
+
   needs
 }
 

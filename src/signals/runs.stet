@@ -125,6 +125,20 @@ internal fn minimums(site: Intersection, clearances: [Seconds]) -> List<Need> {
   })
 
   for_movements = site.movements.flat_map(movement => needs_of(site, clearances, movement))
+  prove every need in for_movements {
+    any movement in site.movements {
+      is_run(site, movement.name(), need.span) and need.seconds == movement.minimum()
+    }
+  }
+
+  prove every movement in site.movements {
+    every span: Span {
+      if is_run(site, movement.name(), span) {
+        for_movements.has(Need { span, seconds: movement.minimum() })
+      }
+    }
+  }
+
   for_stages + for_movements
 }
 
