@@ -106,6 +106,57 @@ pub proof fn the_table_keeps_every_minimum(plan: Plan, movement: Size, second: I
   greens_match_the_table(plan, movement, within_cycle(second + later, site.cycle))
 }
 
+// While `from` is green, and until its intergreen has run out, the controller shows `to` red.
+pub proof fn the_table_keeps_every_intergreen(plan: Plan, at: Size, second: Int, later: Int) {
+  require at < plan.site.intergreens.size, 0 <= second < plan.site.cycle
+  require 0 <= later <= plan.site.intergreens[at].seconds
+  claim later < plan.site.cycle
+  claim not follows(plan.site, plan.stages(), plan.site.intergreens[at], second, later)
+
+  nothing_follows_within(plan, at, second, later)
+}
+
+// No gap in the table is shorter than an intergreen is said to get...
+pub proof fn no_gap_is_shorter_than_reported(plan: Plan, at: Size, second: Int, later: Int) {
+  require at < plan.site.intergreens.size, 0 <= second < plan.site.cycle
+  require 0 <= later <= plan.intergreens()[at].gets
+  claim not follows(plan.site, plan.stages(), plan.site.intergreens[at], second, later)
+
+  nothing_follows_within(plan, at, second, later)
+}
+
+// ...and one is just that long.
+pub proof fn some_gap_is_as_short_as_reported(plan: Plan, at: Size, gets: Int) {
+  require at < plan.site.intergreens.size, gets == plan.intergreens()[at].gets
+
+  spec (site, entry) = (plan.site, plan.site.intergreens[at])
+  claim any second in 0..site.cycle { follows(site, plan.stages(), entry, second, gets + 1) }
+
+  prove every ending in 0..site.stages.size {
+    every starting in 0..site.stages.size {
+      if site.stages[ending].serves(entry.from)
+          and site.stages[starting].serves(entry.to)
+          and gaps.gap(site, plan.starts, site.cycle, ending, starting) == gets {
+        any second in 0..site.cycle { follows(site, plan.stages(), entry, second, gets + 1) }
+      }
+    }
+  } by {
+    gap_is_shown(plan, at, ending, starting, gets)
+  }
+}
+
+// Whether the controller shows `from` green in this second, and `to` green so many seconds later.
+pub spec fn follows(
+  site: Intersection,
+  rows: [StageTiming],
+  entry: Intergreen,
+  second: Int,
+  later: Int,
+) -> Bool {
+  shows_green(site, rows, entry.from, second)
+    and shows_green(site, rows, entry.to, within_cycle(second + later, site.cycle))
+}
+
 // For a second that may be in the cycle before, or the one after.
 pub spec fn within_cycle(second: Int, cycle: Int) -> Int {
   if second < 0 { second + cycle } else if second >= cycle { second - cycle } else { second }

@@ -35,6 +35,70 @@ proof fn run_covers(plan: Plan, name: Str, span: Span, second: Int) {
   stages_are_in_order(plan)
 }
 
+spec fn Plan.has_no_gap_under(self, entry: Intergreen, seconds: Int) -> Bool {
+  every ending, earlier in @site.stages {
+    every starting, later in @site.stages {
+      if earlier.serves(entry.from) and later.serves(entry.to) {
+        gaps.gap(@site, @starts, @site.cycle, ending, starting) >= seconds
+      }
+    }
+  }
+}
+
+spec fn Plan.is_shortest_gap(self, entry: Intergreen, seconds: Int) -> Bool {
+  @has_no_gap_under(entry, seconds) and any ending, earlier in @site.stages {
+    any starting, later in @site.stages {
+      earlier.serves(entry.from)
+        and later.serves(entry.to)
+        and gaps.gap(@site, @starts, @site.cycle, ending, starting) == seconds
+    }
+  }
+}
+
+proof fn shown_in_stage(plan: Plan, name: Str, second: Int) {
+  require 0 <= second < plan.site.cycle
+
+  spec at = plan.stage_at(second)
+  claim shows_green(plan.site, plan.stages(), name, second)
+    == (plan.site.stages[at].serves(name) and plan.stays_green(at, name, second))
+
+  one_row_holds(plan, second)
+}
+
+proof fn nothing_follows_within(plan: Plan, at: Size, second: Int, later: Int) {
+  require at < plan.site.intergreens.size, 0 <= second < plan.site.cycle
+
+  spec (site, entry) = (plan.site, plan.site.intergreens[at])
+
+  require later >= 0, plan.has_no_gap_under(entry, later)
+
+  claim later < site.cycle
+  claim not follows(site, plan.stages(), entry, second, later)
+
+  stages_are_in_order(plan)
+  prove later < site.cycle
+  shown_in_stage(plan, entry.from, second)
+  shown_in_stage(plan, entry.to, within_cycle(second + later, site.cycle))
+}
+
+proof fn gap_is_shown(plan: Plan, at: Size, ending: Size, starting: Size, gap: Int) {
+  require at < plan.site.intergreens.size
+
+  spec (site, entry) = (plan.site, plan.site.intergreens[at])
+
+  require ending < site.stages.size, site.stages[ending].serves(entry.from)
+  require starting < site.stages.size, site.stages[starting].serves(entry.to)
+  require gap == gaps.gap(site, plan.starts, site.cycle, ending, starting)
+
+  claim any second in 0..site.cycle { follows(site, plan.stages(), entry, second, gap + 1) }
+
+  stages_are_in_order(plan)
+  last_green = plan.end_of(ending) - site.clearance(ending) - 1
+  shown_in_stage(plan, entry.from, last_green)
+  shown_in_stage(plan, entry.to, plan.starts[starting])
+  prove follows(site, plan.stages(), entry, last_green, gap + 1)
+}
+
 spec fn are_apart(greens: [Green], cycle: Int) -> Bool {
   every later in 0..greens.size {
     every earlier in 0..later {
