@@ -100,7 +100,6 @@ pub proof fn the_table_keeps_every_minimum(plan: Plan, movement: Size, second: I
   // A reported green covers this second and not the one before, so it starts here.
   greens_match_the_table(plan, movement, second)
   greens_match_the_table(plan, movement, within_cycle(second - 1, site.cycle))
-  prove later < site.cycle
 
   // It lasts the minimum, so it covers the later second too.
   greens_match_the_table(plan, movement, within_cycle(second + later, site.cycle))
@@ -116,7 +115,7 @@ pub proof fn the_table_keeps_every_intergreen(plan: Plan, at: Size, second: Int,
   nothing_follows_within(plan, at, second, later)
 }
 
-// No gap in the table is shorter than an intergreen is said to get...
+// No gap in the table is shorter than an intergreen is said to get.
 pub proof fn no_gap_is_shorter_than_reported(plan: Plan, at: Size, second: Int, later: Int) {
   require at < plan.site.intergreens.size, 0 <= second < plan.site.cycle
   require 0 <= later <= plan.intergreens()[at].gets
@@ -125,7 +124,7 @@ pub proof fn no_gap_is_shorter_than_reported(plan: Plan, at: Size, second: Int, 
   nothing_follows_within(plan, at, second, later)
 }
 
-// ...and one is just that long.
+// The table has a gap of just that length.
 pub proof fn some_gap_is_as_short_as_reported(plan: Plan, at: Size, gets: Int) {
   require at < plan.site.intergreens.size, gets == plan.intergreens()[at].gets
 

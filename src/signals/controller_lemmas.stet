@@ -92,10 +92,8 @@ proof fn gap_is_shown(plan: Plan, at: Size, ending: Size, starting: Size, gap: I
 
   claim any second in 0..site.cycle { follows(site, plan.stages(), entry, second, gap + 1) }
 
-  stages_are_in_order(plan)
+  // The gap follows the last second of the stage's green.
   last_green = plan.end_of(ending) - site.clearance(ending) - 1
-  shown_in_stage(plan, entry.from, last_green)
-  shown_in_stage(plan, entry.to, plan.starts[starting])
   prove follows(site, plan.stages(), entry, last_green, gap + 1)
 }
 
@@ -121,7 +119,6 @@ proof fn greens_are_apart(plan: Plan, movement: Size) {
           <= plan.green_of(a).start + plan.site.cycle
     }
   } by {
-    prove not a.has(b.from - 1)
     prove not b.has(if a.from > 0 { a.from - 1 } else { stages.size - 1 })
   }
 }
