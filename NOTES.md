@@ -18,7 +18,7 @@ None.
    cycle too. Bus priority never changes that.
 
 ## Other rules
-- None of a clearance counts toward a crossing's minimum, unless it stays green through it.
+- The clearance after a crossing's green doesn't count toward its minimum.
 - A pair that's in neither list is compatible.
 - A clearance of 0 is allowed where no intergreen rules it out.
 - A clearance that's too short is refused with the longest intergreen across it, and of equals, the

@@ -41,7 +41,8 @@ pub NoSuchBus is Shown {
 pub fn extend(base: Plan, bus_name: Str, seconds: PositiveSeconds) -> Extension fails NoSuchBus {
   claim succeeds == base.site.movements.any(each => each is :bus(_) and each.name() == bus_name)
 
-  // It's a Plan for the same intersection, so it keeps the same cycle, conflicts and minimums.
+  // It's a Plan for the same intersection, so it keeps the cycle, conflicts, minimums and
+  // intergreens.
   claim if succeeds { result.plan.site == base.site }
 
   // Nobody is left in the road when a crossing's green ends.
