@@ -1,7 +1,15 @@
 # Notes
 
 ## Open questions
-None.
+The ticket for maximums doesn't say what happens when they can't be kept. No plan may break a
+maximum, a minimum, an intergreen or the cycle, so each of these is refused. Is that what's wanted?
+- **A maximum leaves a minimum or an intergreen too little time, whatever the cycle.** It's bad input
+  (exit code 2), as a clearance that's too short is. There's no required cycle to give.
+- **Every stage has a maximum, and with the clearances they don't fill the cycle.** The refusal (exit
+  code 1) gives the longest cycle that works. No clearance grows, and no all-red time is added.
+- **The minimums fit in this cycle only by passing a maximum, but would fit in a longer one.** It's
+  refused for lack of time (exit code 1), in the usual words. So rule 4 counts the maximums, or it
+  would ask for a cycle that's then refused.
 
 ## Rules that must always hold
 1. Greens and clearances, given or worked out, add up to the cycle, in whole seconds. A clearance
@@ -10,12 +18,15 @@ None.
    intergreen in either direction.
 3. Every green lasts its minimum, so whoever steps off in time gets across. Bus priority never
    changes that.
-4. A plan is refused for lack of time only if no timing keeps the minimums and intergreens, and the
-   cycle that it asks for is the shortest that does.
-5. Spare seconds go to the most overloaded movements, among the timings that keep both.
+4. A plan is refused for lack of time only if no timing keeps the minimums, intergreens and
+   maximums, and the cycle that it asks for is the shortest that does.
+5. Spare seconds go to the most overloaded movements, among the timings that keep all three.
 6. Every movement that loses green to a bus is reported, with what it loses.
 7. No movement turns green until every intergreen to it has run out, counting round the end of the
    cycle too. Bus priority never changes that.
+8. No stage gets more green than its maximum. Bus priority never changes that.
+9. A maximum that the timings would stay within anyway changes none of them, and a stage without one
+   has no limit.
 
 ## Other rules
 - The clearance after a crossing's green doesn't count toward its minimum.
@@ -24,9 +35,12 @@ None.
 - A clearance that's too short is refused with the longest intergreen across it, and of equals, the
   one that's listed first.
 - An intergreen of 0 s still makes its pair conflict, and counts as giving that direction.
-- A `clearance` or `intergreens` of `null` is refused, and isn't taken as left out.
+- A `clearance`, `maximum` or `intergreens` of `null` is refused, and isn't taken as left out.
 - A refusal for lack of time speaks of "the minimums", which include the green that's reserved for
   intergreens.
+- Maximums that are too short are refused with the minimum or intergreen that lacks the most seconds.
+  That comes after any other mistake, and before any complaint about the cycle.
+- Seconds that maximums keep from every movement go to an all-red stage, if one has room.
 - Every stage gets at least 1 second of green. A stage with no movements is all red.
 - A movement that's in every stage is never stopped. The cycle still has to cover its minimum.
 - The required cycle is given even if it's over an hour, which is the longest that can be set.
