@@ -4,7 +4,7 @@ import json
 import system
 import ./report
 import ./signals/intersection { Intersection, PositiveSeconds }
-import ./signals/plan { CycleTooShort }
+import ./signals/plan { CycleTooLong, CycleTooShort }
 import ./signals/priority
 
 // Shares a signal's cycle among the movements in FILE, which is JSON, or - for standard input.
@@ -40,7 +40,7 @@ fn complain(code: u8, message: Str) -> u8 {
 fn main() -> u8 {
   options = cli.read<Options>("greens") catch e { return cli.report(e) }
   io.write_stdout(answer(options)) catch e {
-    return complain(if e is CycleTooShort(_) { 1 } else { 2 }, "{e}")
+    return complain(if e is CycleTooShort(_) | CycleTooLong(_) { 1 } else { 2 }, "{e}")
   }
 
   0

@@ -201,3 +201,55 @@ test "an intergreen is whole seconds up to an hour, and a null isn't taken as le
     expect_complaint(`"stages"`, `"intergreens": null, "stages"`, "intergreens")
   })
 }
+
+// Adds a maximum to each of the named stages.
+fn with_maximums(take input: Text, maximums: [(Str, Str)]) -> Text {
+  for (stage, maximum) in maximums {
+    input = input.replace("\"name\": \"{stage}\"", "\"name\": \"{stage}\", \"maximum\": {maximum}")
+  }
+
+  input
+}
+
+test "a maximum is whole seconds, from 1 to an hour" with scenarios {
+  (maximum, message) = each(
+    ("0", "must be 1 to 3600"),
+    ("-1", "must be 1 to 3600"),
+    ("3601", "must be 1 to 3600"),
+    ("40.5", "must be a whole number"),
+    (`"40"`, "must be a whole number"),
+    ("true", "must be a whole number"),
+    ("null", "is null"),
+  )
+  input = with_maximums(example_file("two-stages.json"), [("A", maximum)])
+  with_tool(() => {
+    expect run_command("-", input: input)
+      == CommandResult { exit_code: 2, stderr: "greens: \"stages[0].maximum\": {message}\n" }
+  })
+}
+
+fn expect_refusal(maximums: [(Str, Str)], exit_code: u8, message: Str) {
+  expect run_command("-", input: with_maximums(example_file("early-cut-off.json"), maximums))
+    == CommandResult { exit_code, stderr: "greens: {message}\n" }
+}
+
+test "maximums that can't be kept are refused in words" with scenarios {
+  with_tool(() => {
+    expect_refusal(
+      [("B", "10")],
+      2,
+      `"Walk" needs 17 s of green, but the maximum of stage "B" allows only 10 s`,
+    )
+    expect_refusal(
+      [("C", "7")],
+      2,
+      `the intergreen from "Walk" to "Main" needs 12 s, `
+        + `but the maximum of stage "C" allows only 11 s`,
+    )
+    expect_refusal(
+      [("A", "40"), ("B", "20"), ("C", "10")],
+      1,
+      "the maximums don't fill 90 s: they allow a cycle of at most 80 s",
+    )
+  })
+}

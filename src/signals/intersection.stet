@@ -36,7 +36,12 @@ pub data Crossing {
 pub type Movement = car(Traffic) | bus(Traffic) | pedestrian(Crossing)
 
 // The clearance follows the stage's green. If it's left out, the intergreens decide it.
-pub data Stage { name: Name, movements: List<Text>, clearance: Seconds? = none }
+pub data Stage {
+  name: Name,
+  movements: List<Text>,
+  clearance: Seconds? = none,
+  maximum: PositiveSeconds? = none,  // the longest that the stage's own green may be
+}
 
 // At least this long passes from the end of every green of `from` to the next start of `to`'s.
 pub data Intergreen { from: Text, to: Text, seconds: Seconds }

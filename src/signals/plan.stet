@@ -5,6 +5,7 @@ part controller, controller_lemmas
 import ./gaps { keeps_intergreens }
 import ./sharing { Budget }
 import ./intersection { Intergreen, Intersection, Mistake, Seconds, Traffic }
+import ./maximums { MaximumTooShort }
 import ./ring { Need, Span }
 import ./runs { keeps_minimums }
 
@@ -26,8 +27,17 @@ pub CycleTooShort is Shown {
   }
 }
 
+pub data CycleTooLong { cycle: Int, longest: Int }
+
+pub CycleTooLong is Shown {
+  fn text(self) -> Text {
+    "the maximums don't fill {@cycle} s: they allow a cycle of at most {@longest} s"
+  }
+}
+
 // Reserves the minimums, and gives the spare seconds to the most overloaded movements.
-pub fn draft(site: Intersection) -> Plan fails Mistake | CycleTooShort {
+pub fn draft(site: Intersection) -> Plan
+    fails Mistake | MaximumTooShort | CycleTooShort | CycleTooLong {
   claim if succeeds { result.site == site }
   claim (fails Mistake) == not site.is_sound()
 
@@ -43,6 +53,9 @@ pub fn draft(site: Intersection) -> Plan fails Mistake | CycleTooShort {
   site.check()
   clearances = site.clearances()
   minimums = reserved(site, clearances)
+  ample = maximums.ample_cycle(site, clearances, minimums)
+  if ample < site.cycle { fail CycleTooLong { cycle: site.cycle, longest: ample } }
+
   starts = ring.place(minimums, site.stages.size, site.cycle) else fail CycleTooShort {
     cycle: site.cycle,
     required: ring.shortest_cycle(minimums, site.stages.size),

@@ -18,6 +18,9 @@ internal data Span { from: Size, until: Size, clearance: Size }
 
 internal data Need { span: Span, seconds: Int }
 
+// The longest that a stage may last, green and clearance together, if it has a limit.
+internal type Limit = Size?
+
 // `starts` has the second of the cycle at which each stage starts.
 internal fn Span.green(self, starts: [Size], cycle: Size) -> Int {
   claim result == @length(starts, cycle)
@@ -85,6 +88,21 @@ fn find_unmet(needs: [Need], from: Size, starts: [Size], cycle: Size) -> Size? {
 
 fn Need.is_unmet(self, starts: [Size], cycle: Size) -> Bool {
   @span.green(starts, cycle) < @seconds
+}
+
+// Returns the starts and the cycle with every stage at its limit. A stage that has none is made
+// long enough to meet any need, or to fill `cycle`, by itself.
+internal fn stretch(needs: [Need], limits: [Limit], cycle: Size) -> (List<Size>, Size) {
+  var plenty = cycle
+  for need in needs { plenty = max(plenty, need.seconds + need.span.clearance) }
+
+  var starts = List<Size>(), end: Size = 0
+  for limit in limits {
+    starts.push(end)
+    end += limit else plenty
+  }
+
+  (starts, end)
 }
 
 internal fn shortest_cycle(needs: [Need], stage_count: Size) -> Size {

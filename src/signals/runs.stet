@@ -142,7 +142,7 @@ internal fn minimums(site: Intersection, clearances: [Seconds]) -> List<Need> {
   for_stages + for_movements
 }
 
-fn needs_of(site: Intersection, clearances: [Seconds], movement: Movement) -> List<Need> {
+internal fn needs_of(site: Intersection, clearances: [Seconds], movement: Movement) -> List<Need> {
   require site.stages.size > 0
   proved require site.has_clearances(clearances)
   claim every need in result {

@@ -39,6 +39,11 @@ pub fn site(
   Intersection { cycle, movements, conflicts: [], stages, intergreens }
 }
 
+pub fn with_maximums(take base: Intersection, maximums: [PositiveSeconds?]) -> Intersection {
+  for at, maximum in maximums { base.stages[at].maximum = maximum }
+  base
+}
+
 // Each crossing is at its minimum, so the bus's two greens can only grow together.
 pub fn bus_between_crossings() -> Intersection {
   movements =
