@@ -26,6 +26,15 @@ pub MaximumTooShort is Shown {
   }
 }
 
+// Starting the stages at these seconds gives none of them more green than its maximum.
+internal spec fn keeps_maximums(site: Intersection, starts: [Size], cycle: Int) -> Bool {
+  every at, stage in site.stages {
+    if stage.maximum is some(maximum) {
+      (starts.get(at + 1) else cycle) - site.clearance(at) - (starts.get(at) else cycle) <= maximum
+    }
+  }
+}
+
 internal fn limits(site: Intersection, clearances: [Seconds]) -> List<Limit> {
   List<Limit>.filled_by(site.stages.size, at => (try site.stages[at].maximum) + clearances[at])
 }

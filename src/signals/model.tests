@@ -74,6 +74,17 @@ pub fn site_with_intergreens(seed: u64) -> Intersection {
   Intersection { ..site, cycle: site.cycle + rng.below(5), stages, intergreens }
 }
 
+// A small intersection in which most stages have a maximum. Half of them have a table too.
+pub fn site_with_maximums(seed: u64) -> Intersection {
+  var rng = random.new(seed ^ 0x5555)
+  var site = if rng.below(2) == 0 { small_site(seed) } else { site_with_intergreens(seed) }
+  for edit stage in site.stages {
+    if rng.below(5) < 3 { stage.maximum = 1 + rng.below(9) }
+  }
+
+  site
+}
+
 // Each is as it's given, or else the least that keeps the intergreens to the next stage.
 pub fn clearances(site: Intersection) -> List<Int> {
   List.filled_by(site.stages.size, at => {
@@ -177,7 +188,7 @@ pub fn gets(site: Intersection, timing: [Int], entry: Intergreen) -> Int {
   fewest
 }
 
-fn position(site: Intersection, name: Str) -> Size {
+pub fn position(site: Intersection, name: Str) -> Size {
   site.movements.find_where(movement => movement.name() == name) else panic("the name is known")
 }
 
@@ -189,13 +200,22 @@ fn is_long_enough(movement: Movement, seconds: Int) -> Bool {
   }
 }
 
+// How long each of the movement's greens lasts.
+pub fn green_times(site: Intersection, timing: [Int], movement: Size) -> List<Int> {
+  seconds = lights(site, timing, movement)
+  red = seconds.find(false) else 0
+  from_red = seconds[red..] + seconds[..red]
+  from_red.split_where(is_green => not is_green).map(green => green.size).filter(size => size > 0)
+}
+
 fn is_safe(site: Intersection, timing: [Int]) -> Bool {
+  for at, stage in site.stages {
+    if stage.maximum is some(maximum) and timing[at] > maximum { return false }
+  }
+
   for at, movement in site.movements {
-    seconds = lights(site, timing, at)
-    red = seconds.find(false) else 0
-    from_red = seconds[red..] + seconds[..red]
-    for green in from_red.split_where(is_green => not is_green) {
-      if green.size > 0 and not is_long_enough(movement, green.size) { return false }
+    for green in green_times(site, timing, at) {
+      if not is_long_enough(movement, green) { return false }
     }
   }
 
@@ -314,8 +334,5 @@ fn reserved(site: Intersection, movement: Size) -> Int {
   var minimum = 1
   while not is_long_enough(site.movements[movement], minimum) { minimum += 1 }
 
-  seconds = lights(site, List.filled(site.stages.size, 1), movement)
-  red = seconds.find(false) else 0
-  from_red = seconds[red..] + seconds[..red]
-  minimum * from_red.split_where(is_green => not is_green).filter(green => green.size > 0).size
+  minimum * green_times(site, List.filled(site.stages.size, 1), movement).size
 }

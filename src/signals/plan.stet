@@ -5,7 +5,7 @@ part controller, controller_lemmas
 import ./gaps { keeps_intergreens }
 import ./sharing { Budget }
 import ./intersection { Intergreen, Intersection, Mistake, Seconds, Traffic }
-import ./maximums { MaximumTooShort }
+import ./maximums { MaximumTooShort, keeps_maximums }
 import ./ring { Need, Span }
 import ./runs { keeps_minimums }
 
@@ -13,7 +13,11 @@ import ./runs { keeps_minimums }
 pub type Plan { pub readonly site: Intersection, clearances: List<Seconds>, starts: List<Size> }
   claim @site.is_sound()
   claim @site.has_clearances(@clearances)
-  claim is_safe(@site, @starts, @site.cycle)
+  claim is_allowed(@site, @starts, @site.cycle)
+
+spec fn is_allowed(site: Intersection, starts: [Size], cycle: Int) -> Bool {
+  is_safe(site, starts, cycle) and keeps_maximums(site, starts, cycle)
+}
 
 spec fn is_safe(site: Intersection, starts: [Size], cycle: Int) -> Bool {
   keeps_minimums(site, starts, cycle) and keeps_intergreens(site, starts, cycle)
@@ -35,7 +39,8 @@ pub CycleTooLong is Shown {
   }
 }
 
-// Reserves the minimums, and gives the spare seconds to the most overloaded movements.
+// Reserves the minimums, and gives the spare seconds to the most overloaded movements, as far as
+// the maximums allow.
 pub fn draft(site: Intersection) -> Plan
     fails Mistake | MaximumTooShort | CycleTooShort | CycleTooLong {
   claim if succeeds { result.site == site }
@@ -44,9 +49,9 @@ pub fn draft(site: Intersection) -> Plan
   // The required cycle is longer than the one that was given. It works, and no shorter one does.
   claim if fails CycleTooShort(refusal) {
     refusal.required > refusal.cycle == site.cycle
-      and (any starts: [Size] { is_safe(site, starts, refusal.required) })
+      and (any starts: [Size] { is_allowed(site, starts, refusal.required) })
       and every starts: [Size], shorter: Int {
-        if shorter < refusal.required { not is_safe(site, starts, shorter) }
+        if shorter < refusal.required { not is_allowed(site, starts, shorter) }
       }
   }
 
@@ -56,12 +61,14 @@ pub fn draft(site: Intersection) -> Plan
   ample = maximums.ample_cycle(site, clearances, minimums)
   if ample < site.cycle { fail CycleTooLong { cycle: site.cycle, longest: ample } }
 
-  starts = ring.place(minimums, site.stages.size, site.cycle) else fail CycleTooShort {
+  limits = maximums.limits(site, clearances)
+  needs = ring.with_limits(minimums, limits, site.cycle)
+  starts = ring.place(needs, site.stages.size, site.cycle) else fail CycleTooShort {
     cycle: site.cycle,
-    required: ring.shortest_cycle(minimums, site.stages.size),
+    required: ring.shortest_cycle(minimums, limits, ample),
   }
 
-  var budget = Budget(site, clearances, minimums, starts)
+  var budget = Budget(site, clearances, needs, starts)
   budget.share_out()
   Plan { site, clearances, starts: budget.starts }
 }
@@ -87,11 +94,13 @@ fn reserved(site: Intersection, clearances: [Seconds]) -> List<Need> {
   needs
 }
 
-// Retimes the same cycle, to give a movement as many of the extra seconds as the minimums allow.
+// Retimes the same cycle, to give a movement as many of the extra seconds as there's room for.
 internal fn Plan.with_priority(self, movement: Size, extra: Size) -> Plan {
   claim result.site == @site
 
-  var budget = Budget(@site, @clearances, reserved(@site, @clearances), @starts)
+  limits = maximums.limits(@site, @clearances)
+  needs = ring.with_limits(reserved(@site, @clearances), limits, @site.cycle)
+  var budget = Budget(@site, @clearances, needs, @starts)
   budget.give_priority(movement, extra)
   Plan { site: @site, clearances: @clearances, starts: budget.starts }
 }

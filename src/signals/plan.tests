@@ -83,12 +83,44 @@ test "a conflict is refused just when the two would be green together" (seed: u6
   }
 }
 
+// With the named stages at their maximums, the purpose gets just what's said, however long the
+// other stages are.
+fn check_blame(small: Intersection, refusal: MaximumTooShort) {
+  timing = small.stages.map(stage => {
+    if not refusal.stages.has(stage.name) { return 30 }
+    stage.maximum else panic("only a stage with a maximum is named")
+  })
+
+  match refusal.purpose {
+    :minimum(name, seconds) => {
+      movement = model.position(small, name)
+      expect model.green_times(small, timing, movement).min() == refusal.allowed
+      expect refusal.allowed < seconds == small.movements[movement].minimum()
+    }
+    :intergreen(entry) => {
+      expect small.intergreens.has(entry)
+      expect model.gets(small, timing, entry) == refusal.allowed < entry.seconds
+    }
+  }
+}
+
 fn compare_with_model(small: Intersection) {
   safe = model.safe_timings(small, small.cycle)
-  plan = draft(small) catch CycleTooShort(refusal) {
+  plan = draft(small) catch failure {
     expect safe.is_empty()
-    expect model.safe_timings(small, refusal.required - 1).is_empty()
-    expect not model.safe_timings(small, refusal.required).is_empty()
+    match failure {
+      CycleTooShort(refusal) => {
+        expect model.safe_timings(small, refusal.required - 1).is_empty()
+        expect not model.safe_timings(small, refusal.required).is_empty()
+      }
+      CycleTooLong(refusal) => {
+        expect model.safe_timings(small, refusal.longest + 1).is_empty()
+        expect not model.safe_timings(small, refusal.longest).is_empty()
+      }
+      MaximumTooShort(refusal) => check_blame(small, refusal)
+      Mistake(mistake) => fail mistake
+    }
+
     return
   }
 
@@ -122,6 +154,10 @@ test "no timing that keeps the minimums and intergreens is fairer than the plan"
   compare_with_model(model.site_with_intergreens(seed))
 }
 
+test "no timing that also keeps the maximums is fairer than the plan" (seed: u64) {
+  compare_with_model(model.site_with_maximums(seed))
+}
+
 test "a case that was unfair when seconds couldn't move between a movement's greens" {
   movements: List<Movement> = [
     :car(Traffic { name: "a", count: 500, lane_capacity: 900, minimum: 3 }),
@@ -142,6 +178,11 @@ test "the model agrees on thousands of intersections" {
 test "the model agrees on thousands of intersections with intergreens" {
   set_time_limit(120s)
   for seed in 0..3000 { compare_with_model(model.site_with_intergreens(u64(seed))) }
+}
+
+test "the model agrees on thousands of intersections with maximums" {
+  set_time_limit(120s)
+  for seed in 0..3000 { compare_with_model(model.site_with_maximums(u64(seed))) }
 }
 
 // Minimums decide most of a small intersection's timing, and loads decide most of these.

@@ -34,15 +34,15 @@ pub NoSuchBus is Shown {
   fn text(self) -> Text { "there is no bus movement named \"{@name}\"" }
 }
 
-// Lengthens a bus's green within the same cycle, by `seconds` or by as much as the minimums allow.
+// Lengthens a bus's green within the same cycle, by `seconds` or by as much as there's room for.
 // Of the movements that could pay, the least loaded do. Where movements are green more than once a
 // cycle, the bus may gain more than `seconds`, if the exact amount is impossible or would cost
 // more.
 pub fn extend(base: Plan, bus_name: Str, seconds: PositiveSeconds) -> Extension fails NoSuchBus {
   claim succeeds == base.site.movements.any(each => each is :bus(_) and each.name() == bus_name)
 
-  // It's a Plan for the same intersection, so it keeps the cycle, conflicts, minimums and
-  // intergreens.
+  // It's a Plan for the same intersection, so it keeps the cycle, conflicts, minimums, intergreens
+  // and maximums.
   claim if succeeds { result.plan.site == base.site }
 
   // Nobody is left in the road when a crossing's green ends.

@@ -1,6 +1,7 @@
 import ./intersection { Crossing, Intersection, Movement, Traffic }
+import ./maximums { MaximumTooShort }
 import ./model
-import ./plan { CycleTooShort, draft }
+import ./plan { CycleTooLong, CycleTooShort, draft }
 import ./samples { bus, car, crossing, intergreen, site }
 
 fn change(movement: Size, before: Int, after: Int) -> Change { Change { movement, before, after } }
@@ -71,7 +72,7 @@ test "only a bus can have priority" {
 }
 
 fn compare_with_model(small: Intersection, seconds: PositiveSeconds) {
-  base = draft(small) catch CycleTooShort(_) { return }
+  base = draft(small) catch CycleTooShort(_) | CycleTooLong(_) | MaximumTooShort(_) { return }
   safe = model.safe_timings(small, small.cycle)
   others = safe.map(timing => model.totals(small, timing))
   before = model.totals(small, base.stages().map(stage => stage.green))
@@ -192,6 +193,13 @@ test "the model agrees on thousands of extensions with intergreens" {
   set_time_limit(120s)
   for seed in 0..3000 {
     compare_with_model(model.site_with_intergreens(u64(seed)), 1 + seed % 6)
+  }
+}
+
+test "the model agrees on thousands of extensions with maximums" {
+  set_time_limit(120s)
+  for seed in 0..5000 {
+    compare_with_model(model.site_with_maximums(u64(seed)), 1 + seed % 6)
   }
 }
 

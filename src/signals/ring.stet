@@ -2,7 +2,8 @@
 //
 // Spans overlap and wrap around the end of the cycle, so their needs can't just be added up, or
 // met one stage at a time. But each need only says that one stage starts at least so long after
-// another, and such difference constraints can be solved exactly.
+// another, and such difference constraints can be solved exactly. A limit on a stage's length is
+// one too.
 
 internal fn next_stage(stage: Size, stage_count: Size) -> Size {
   if stage + 1 < stage_count { stage + 1 } else { 0 }
@@ -44,6 +45,18 @@ internal spec fn meets(starts: [Size], needs: [Need], stage_count: Int, cycle: I
     and starts[0] == 0
     and (every start in starts { start <= cycle })
     and every need in needs { need.span.length(starts, cycle) >= need.seconds }
+}
+
+internal spec fn keeps_limits(starts: [Size], limits: [Limit], cycle: Int) -> Bool {
+  every stage, limit in limits {
+    if limit is some(seconds) {
+      (starts.get(stage + 1) else cycle) - (starts.get(stage) else cycle) <= seconds
+    }
+  }
+}
+
+internal spec fn fits(starts: [Size], needs: [Need], limits: [Limit], cycle: Int) -> Bool {
+  meets(starts, needs, limits.size, cycle) and keeps_limits(starts, limits, cycle)
 }
 
 // Returns the earliest start for each stage, or none if the needs can't be met in this cycle.
@@ -90,6 +103,26 @@ fn Need.is_unmet(self, starts: [Size], cycle: Size) -> Bool {
   @span.green(starts, cycle) < @seconds
 }
 
+// In a given cycle, a limit on one stage is a need for the others to fill the rest.
+internal fn with_limits(needs: [Need], limits: [Limit], cycle: Size) -> List<Need> {
+  var all = copy needs
+
+  // A limit delays the start of its own stage, which may break the limit of the one before. In this
+  // order, `place` passes that back in one sweep.
+  for stage in reverse 0..limits.size {
+    limit = limits[stage] else continue
+    all.push(Need { span: all_but(stage, limits.size, cycle), seconds: cycle - limit })
+  }
+
+  all
+}
+
+// For a lone stage the span would go all the way around, so that lap is taken off.
+fn all_but(stage: Size, stage_count: Size, cycle: Size) -> Span {
+  clearance = if stage_count == 1 { cycle } else { 0 }
+  Span { from: next_stage(stage, stage_count), until: stage, clearance }
+}
+
 // Returns the starts and the cycle with every stage at its limit. A stage that has none is made
 // long enough to meet any need, or to fill `cycle`, by itself.
 internal fn stretch(needs: [Need], limits: [Limit], cycle: Size) -> (List<Size>, Size) {
@@ -105,26 +138,26 @@ internal fn stretch(needs: [Need], limits: [Limit], cycle: Size) -> (List<Size>,
   (starts, end)
 }
 
-internal fn shortest_cycle(needs: [Need], stage_count: Size) -> Size {
-  require stage_count > 0
-  claim any starts: [Size] { meets(starts, needs, stage_count, result) }
+// `ample` is any cycle that works.
+internal fn shortest_cycle(needs: [Need], limits: [Limit], ample: Size) -> Size {
+  require limits.size > 0
+  proved require any starts: [Size] { fits(starts, needs, limits, ample) }
+  claim any starts: [Size] { fits(starts, needs, limits, result) }
   claim every other: [Size], shorter: Int {
-    if shorter < result { not meets(other, needs, stage_count, shorter) }
+    if shorter < result { not fits(other, needs, limits, shorter) }
   }
 
-  var enough: Size = 1
-  while place(needs, stage_count, enough) is none { enough *= 2 }
-
-  var too_short = -1
+  var enough = ample, too_short = -1
   while too_short + 1 < enough {
     // The needs always fit in the longer of the two.
-    invariant any starts: [Size] { meets(starts, needs, stage_count, enough) }
+    invariant any starts: [Size] { fits(starts, needs, limits, enough) }
 
-    // Starts that work in one cycle work in any longer one, so this rules out shorter cycles too.
-    invariant every other: [Size] { not meets(other, needs, stage_count, too_short) }
+    // Every cycle between two that work also works, so this rules out shorter cycles too.
+    invariant every other: [Size] { not fits(other, needs, limits, too_short) }
 
     middle = (too_short + enough) / 2
-    if place(needs, stage_count, middle) is none { too_short = middle } else { enough = middle }
+    placed = place(with_limits(needs, limits, middle), limits.size, middle)
+    if placed is none { too_short = middle } else { enough = middle }
   }
 
   enough

@@ -47,8 +47,8 @@ fn Account.is_needier_than(self, other: Account) -> Bool {
 internal type Budget {
   internal readonly cycle: Size,
   internal readonly stage_count: Size,
-  internal readonly minimums: List<Need>,
-  internal readonly starts: List<Size>,  // a timing that keeps every promise so far
+  internal readonly minimums: List<Need>,  // A stage's maximum is a minimum for all the others.
+  internal readonly starts: List<Size>,    // a timing that keeps every promise so far
   movement_count: Size,
   accounts: List<Account>,  // one for each movement, then for each stage, and then for a bus's red
 }
