@@ -253,3 +253,69 @@ test "maximums that can't be kept are refused in words" with scenarios {
     )
   })
 }
+
+test "the examples with maximums print their reports" with scenarios {
+  (name, arguments) = each(
+    ("busy-road", "-"),
+    ("bus-gate", "-"),
+    ("late-turn", "-"),
+    ("bus-in-two-stages", "- --extend 8"),
+  )
+  with_tool(() => {
+    expect run_command(arguments, input: example_file("{name}.json"))
+      == CommandResult { stdout: example_file("{name}.txt") }
+  })
+}
+
+test "a maximum that isn't reached leaves no mark" with scenarios {
+  input =
+    example_file("busy-road.json").replace(`"maximum": 50`, `"maximum": ` + each("61", "3600"))
+  printed = """
+    Cycle 90 s: 80 s of green and 10 s of clearance
+
+    Stage  Start  Green  Clearance
+    A          0     60          5
+    B         65     20          5
+
+    Movement  Type        When   Green  Minimum  Load
+    Main      car         0-60      60        7   75%
+    Side      car         65-85     20        7   75%
+    Walk      pedestrian  65-85     20       17
+    """
+  with_tool(() => {
+    expect run_command("-", input: input) == CommandResult { stdout: "{printed}\n" }
+  })
+}
+
+test "a bus whose stage is already at its maximum has no room" with scenarios {
+  input = with_maximums(example_file("early-cut-off.json"), [("A", "50")])
+  printed = """
+    Cycle 100 s: 90 s of green and 10 s of clearance
+
+    Stage  Start  Green  Clearance
+    A          0     50          6  at maximum
+    B         56     32          0
+    C         88      8          4
+
+    Movement  Type        When   Green  Minimum  Load
+    Main      car         0-50      50        7   78%
+    Side      car         56-96     40        7   63%
+    Bus       bus         0-50      50        7    7%
+    Walk      pedestrian  56-88     32       17
+
+    From  To    Needs  Gets
+    Main  Side      5     6
+    Side  Main      4     4  tight
+    Bus   Side      5     6
+    Side  Bus       4     4  tight
+    Main  Walk      5     6
+    Walk  Main     12    12  tight
+    Bus   Walk      5     6
+    Walk  Bus       9    12
+
+    Extending Bus by 10 s: there is no room
+    """
+  with_tool(() => {
+    expect run_command("- --cycle 100", input: input) == CommandResult { stdout: "{printed}\n" }
+  })
+}

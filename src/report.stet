@@ -17,8 +17,13 @@ pub fn timings(plan: Plan) -> Text {
 
 fn stage_table(plan: Plan) -> Text {
   var rows: List<List<Text>> = [["Stage", "Start", "Green", "Clearance"]]
-  for stage in plan.stages() {
-    rows.push([stage.name, "{stage.start}", "{stage.green}", "{stage.clearance}"])
+  for at, stage in plan.stages() {
+    var row: List<Text> = [stage.name, "{stage.start}", "{stage.green}", "{stage.clearance}"]
+    if plan.site.stages[at].maximum is some(maximum) and stage.green == maximum {
+      row.push("at maximum")
+    }
+
+    rows.push(row)
   }
 
   unicode.format_table(rows, [:left, :right, :right, :right])

@@ -1,6 +1,7 @@
 import ./signals/intersection { Intersection, PositiveSeconds }
+import ./signals/maximums { MaximumTooShort }
 import ./signals/model
-import ./signals/plan { CycleTooShort, draft }
+import ./signals/plan { CycleTooLong, CycleTooShort, draft }
 import ./signals/priority { extend }
 import ./signals/samples { bus, car, crossing, intergreen, site }
 
@@ -51,7 +52,9 @@ test "a name can't add a line to the report, or send the terminal a command" {
 fn expected_stages(small: Intersection, timing: [Int]) -> List<Text> {
   var lines: List<Text> = ["Stage Start Green Clearance"], now = 0
   for at, clearance in model.clearances(small) {
-    lines.push("{small.stages[at].name} {now} {timing[at]} {clearance}")
+    is_full = small.stages[at].maximum is some(maximum) and timing[at] >= maximum
+    remark = if is_full { " at maximum" } else { "" }
+    lines.push("{small.stages[at].name} {now} {timing[at]} {clearance}{remark}")
     now += timing[at] + clearance
   }
 
@@ -152,7 +155,7 @@ fn expected_cost(
 }
 
 fn compare_with_model(small: Intersection, seconds: PositiveSeconds) {
-  base = draft(small) catch CycleTooShort(_) { return }
+  base = draft(small) catch CycleTooShort(_) | CycleTooLong(_) | MaximumTooShort(_) { return }
   timing = base.stages().map(stage => stage.green)
   expect lines_of(timings(base)) == expected_timings(small, timing)
 
@@ -167,6 +170,7 @@ fn compare_with_model(small: Intersection, seconds: PositiveSeconds) {
 test "the report says what the lights do" (seed: u64, seconds: PositiveSeconds) {
   compare_with_model(model.small_site(seed), seconds)
   compare_with_model(model.site_with_intergreens(seed), seconds)
+  compare_with_model(model.site_with_maximums(seed), seconds)
 }
 
 test "the model agrees on thousands of reports" {
@@ -180,5 +184,12 @@ test "the model agrees on thousands of reports with intergreens" {
   set_time_limit(120s)
   for seed in 0..3000 {
     compare_with_model(model.site_with_intergreens(u64(seed)), 1 + seed % 4)
+  }
+}
+
+test "the model agrees on thousands of reports with maximums" {
+  set_time_limit(120s)
+  for seed in 0..3000 {
+    compare_with_model(model.site_with_maximums(u64(seed)), 1 + seed % 4)
   }
 }
