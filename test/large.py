@@ -1,6 +1,7 @@
 #!/usr/bin/env python3
 # Runs the built program on intersections far larger than real ones, at the longest cycle, and on
-# sequences of stages that run several times a cycle. Some have a full table of intergreens.
+# sequences of stages that run several times a cycle. Some have a full table of intergreens, and
+# some have maximums.
 import json
 import math
 import os
@@ -90,11 +91,17 @@ def with_table(site, cycle, longest):
     return {**site, "cycle": cycle, "stages": stages, "intergreens": intergreens}
 
 
+def with_maximums(site, shortest, longest):
+    rng = random.Random(0)
+    stages = [{**stage, "maximum": rng.randint(shortest, longest)} for stage in site["stages"]]
+    return {**site, "stages": stages}
+
+
 # With a table, the clearances are what we expect the program to work out, so it isn't told them.
 def input_for(site):
     if "intergreens" not in site:
         return json.dumps(site)
-    stages = [{"name": stage["name"], "movements": stage["movements"]} for stage in site["stages"]]
+    stages = [{key: stage[key] for key in stage if key != "clearance"} for stage in site["stages"]]
     return json.dumps({**site, "stages": stages})
 
 
@@ -155,8 +162,10 @@ def run_table(site, table):
     assert len(rows) == len(site["stages"])
     now = 0
     for row, stage in zip(rows, site["stages"]):
-        start, green, clearance = map(int, row[1:])
+        start, green, clearance = map(int, row[1:4])
         assert start == now and green >= 1 and clearance == stage["clearance"], row
+        assert green <= stage.get("maximum", math.inf), row
+        assert row[4:] == (["at maximum"] if green == stage.get("maximum") else []), row
         now += green + clearance
     assert now == site["cycle"]
     assert keeps_intergreens(site, timing_of(table))
@@ -182,7 +191,7 @@ def check_sharing(site, timing, totals):
     served = [set(stage["movements"]) for stage in site["stages"]]
     for giver, taker in permutations(range(len(timing)), 2):
         payers, gainers = served[giver] - served[taker], served[taker] - served[giver]
-        if timing[giver] == 1 or not gainers:
+        if timing[giver] == 1 or timing[taker] == site["stages"][taker].get("maximum") or not gainers:
             continue
         worst = max(loads[name] for name in gainers)
         if any(load(site, movements[name], max(totals[name] - 1, 1)) >= worst for name in payers):
@@ -229,6 +238,14 @@ def check(site):
         )
 
 
+# A bus may find no room here, so this only runs the tables of the extensions that it gets.
+def check_with_maximums(site, timeout):
+    _, extensions = check_draft(site, timeout)
+    for table in extensions:
+        if table.startswith("Stage"):
+            run_table(site, table)
+
+
 check(intersection(0, stage_count=100, movement_count=300, scattered=False))
 check(intersection(1, stage_count=40, movement_count=60, scattered=False, crossing_count=20))
 check(intersection(2, stage_count=12, movement_count=24, scattered=True, crossing_count=6))
@@ -248,3 +265,12 @@ for seed, scattered in product(range(10), [False, True]):
     started = os.times().children_user
     check_draft(site, timeout=10)
     assert os.times().children_user - started < 1
+
+check_with_maximums(with_maximums(intersection(0, 100, 300, scattered=False), 10, 90), timeout=60)
+check_with_maximums(with_maximums(intersection(2, 12, 24, scattered=True), 100, 600), timeout=60)
+
+site = with_table(intersection(1, 40, 60, scattered=False, crossing_count=20), CYCLE, longest=60)
+check_with_maximums(with_maximums(site, 60, 150), timeout=60)
+
+for seed in range(25):
+    check_with_maximums(with_maximums(repeating(seed), 12, 28), timeout=10)
