@@ -30,22 +30,41 @@ pub MaximumTooShort is Shown {
 internal spec fn keeps_maximums(site: Intersection, starts: [Size], cycle: Int) -> Bool {
   every at, stage in site.stages {
     if stage.maximum is some(maximum) {
-      (starts.get(at + 1) else cycle) - site.clearance(at) - (starts.get(at) else cycle) <= maximum
+      ring.elapsed(starts, cycle, at, at + 1) - site.clearance(at) <= maximum
     }
   }
 }
 
-internal fn limits(site: Intersection, clearances: [Seconds]) -> List<Limit> {
+internal fn limits_of(site: Intersection, clearances: [Seconds]) -> List<Limit> {
+  proved require site.has_clearances(clearances)
+  claim result.size == site.stages.size
+  claim every starts: [Size], cycle: Int {
+    ring.keeps_limits(starts, result, cycle) == keeps_maximums(site, starts, cycle)
+  }
+
   List<Limit>.filled_by(site.stages.size, at => (try site.stages[at].maximum) + clearances[at])
 }
 
 // Returns a cycle that works. It's at least as long as the intersection's, or else it's the longest
 // that the maximums can fill.
-internal fn ample_cycle(site: Intersection, clearances: [Seconds], minimums: [Need]) -> Size
-    fails MaximumTooShort {
+internal fn ample_cycle(
+  site: Intersection,
+  clearances: [Seconds],
+  minimums: [Need],
+  limits: [Limit],
+) -> Size fails MaximumTooShort {
   proved require site.has_clearances(clearances)
+  claim if succeeds {
+    any starts: [Size] { ring.fits(starts, minimums, limits, result) }
+  }
 
-  (starts, cycle) = ring.stretch(minimums, limits(site, clearances), site.cycle)
+  claim every other: [Size], other_cycle: Int {
+    if ring.fits(other, minimums, limits, other_cycle) {
+      succeeds and result >= min(site.cycle, other_cycle)
+    }
+  }
+
+  (starts, cycle) = ring.stretch(minimums, limits, site.cycle)
 
   // An intergreen is also reserved from the earlier stages of its green. The need that lacks most
   // is the one from the last, so it names only stages whose maximums matter.

@@ -55,17 +55,31 @@ pub fn draft(site: Intersection) -> Plan
       }
   }
 
+  // The longest cycle is shorter than the one that was given. It works, and no longer one does.
+  claim if fails CycleTooLong(refusal) {
+    refusal.longest < refusal.cycle == site.cycle
+      and (any starts: [Size] { is_allowed(site, starts, refusal.longest) })
+      and every starts: [Size], longer: Int {
+        if longer > refusal.longest { not is_allowed(site, starts, longer) }
+      }
+  }
+
+  // A maximum is only blamed if no cycle at all would work.
+  claim if fails MaximumTooShort(_) {
+    every starts: [Size], cycle: Int { not is_allowed(site, starts, cycle) }
+  }
+
   site.check()
   clearances = site.clearances()
   minimums = reserved(site, clearances)
-  ample = maximums.ample_cycle(site, clearances, minimums)
+  limits = maximums.limits_of(site, clearances)
+  ample = maximums.ample_cycle(site, clearances, minimums, limits)
   if ample < site.cycle { fail CycleTooLong { cycle: site.cycle, longest: ample } }
 
-  limits = maximums.limits(site, clearances)
   needs = ring.with_limits(minimums, limits, site.cycle)
-  starts = ring.place(needs, site.stages.size, site.cycle) else fail CycleTooShort {
-    cycle: site.cycle,
-    required: ring.shortest_cycle(minimums, limits, ample),
+  starts = ring.place(needs, site.stages.size, site.cycle) else {
+    proof ring.no_shorter_cycle_works(minimums, limits, site.cycle, ample)
+    fail CycleTooShort { cycle: site.cycle, required: ring.shortest_cycle(minimums, limits, ample) }
   }
 
   var budget = Budget(site, clearances, needs, starts)
@@ -98,7 +112,7 @@ fn reserved(site: Intersection, clearances: [Seconds]) -> List<Need> {
 internal fn Plan.with_priority(self, movement: Size, extra: Size) -> Plan {
   claim result.site == @site
 
-  limits = maximums.limits(@site, @clearances)
+  limits = maximums.limits_of(@site, @clearances)
   needs = ring.with_limits(reserved(@site, @clearances), limits, @site.cycle)
   var budget = Budget(@site, @clearances, needs, @starts)
   budget.give_priority(movement, extra)
@@ -114,6 +128,10 @@ pub fn Plan.stages(self) -> List<StageTiming> {
     stage.name == @site.stages[at].name
       and stage.green >= 1
       and stage.clearance == @site.clearance(at)
+  }
+
+  claim every at, stage in result {
+    if @site.stages[at].maximum is some(maximum) { stage.green <= maximum }
   }
 
   // Each stage starts as the clearance before it ends, and the last one ends with the cycle.

@@ -5,6 +5,8 @@
 // another, and such difference constraints can be solved exactly. A limit on a stage's length is
 // one too.
 
+part ring_lemmas
+
 internal fn next_stage(stage: Size, stage_count: Size) -> Size {
   if stage + 1 < stage_count { stage + 1 } else { 0 }
 }
@@ -48,11 +50,17 @@ internal spec fn meets(starts: [Size], needs: [Need], stage_count: Int, cycle: I
 }
 
 internal spec fn keeps_limits(starts: [Size], limits: [Limit], cycle: Int) -> Bool {
-  every stage, limit in limits {
-    if limit is some(seconds) {
-      (starts.get(stage + 1) else cycle) - (starts.get(stage) else cycle) <= seconds
-    }
-  }
+  every stage, limit in limits { keeps_limit(starts, stage, limit, cycle) }
+}
+
+spec fn keeps_limit(starts: [Size], stage: Int, limit: Limit, cycle: Int) -> Bool {
+  seconds = limit else return true
+  elapsed(starts, cycle, stage, stage + 1) <= seconds
+}
+
+// From the start of one stage to the start of a later one, or to the end of the cycle.
+internal spec fn elapsed(starts: [Size], cycle: Int, from: Int, until: Int) -> Int {
+  (starts.get(until) else cycle) - (starts.get(from) else cycle)
 }
 
 internal spec fn fits(starts: [Size], needs: [Need], limits: [Limit], cycle: Int) -> Bool {
@@ -105,11 +113,21 @@ fn Need.is_unmet(self, starts: [Size], cycle: Size) -> Bool {
 
 // In a given cycle, a limit on one stage is a need for the others to fill the rest.
 internal fn with_limits(needs: [Need], limits: [Limit], cycle: Size) -> List<Need> {
+  claim every starts: [Size] {
+    meets(starts, result, limits.size, cycle) == fits(starts, needs, limits, cycle)
+  }
+
   var all = copy needs
 
   // A limit delays the start of its own stage, which may break the limit of the one before. In this
   // order, `place` passes that back in one sweep.
   for stage in reverse 0..limits.size {
+    invariant every starts: [Size] {
+      meets(starts, all, limits.size, cycle)
+        == (meets(starts, needs, limits.size, cycle)
+          and every done in stage..limits.size { keeps_limit(starts, done, limits[done], cycle) })
+    }
+
     limit = limits[stage] else continue
     all.push(Need { span: all_but(stage, limits.size, cycle), seconds: cycle - limit })
   }
@@ -126,13 +144,52 @@ fn all_but(stage: Size, stage_count: Size, cycle: Size) -> Span {
 // Returns the starts and the cycle with every stage at its limit. A stage that has none is made
 // long enough to meet any need, or to fill `cycle`, by itself.
 internal fn stretch(needs: [Need], limits: [Limit], cycle: Size) -> (List<Size>, Size) {
+  require limits.size > 0
+  claim fits(result.0, [], limits, result.1)
+
+  // If this timing doesn't meet a need, then none does.
+  claim every other: [Size], other_cycle: Int {
+    if fits(other, needs, limits, other_cycle) {
+      every need in needs {
+        if need.span.from < limits.size and need.span.until < limits.size {
+          need.span.length(result.0, result.1) >= need.seconds
+        }
+      }
+    }
+  }
+
+  // If it doesn't fill the cycle, then none is longer.
+  claim every other: [Size], other_cycle: Int {
+    if fits(other, needs, limits, other_cycle) { result.1 >= min(cycle, other_cycle) }
+  }
+
   var plenty = cycle
   for need in needs { plenty = max(plenty, need.seconds + need.span.clearance) }
 
   var starts = List<Size>(), end: Size = 0
-  for limit in limits {
+  for stage, limit in limits {
+    invariant starts.size == stage and (starts.get(0) else end) == 0
+    invariant every start in starts { start <= end }
+    invariant every done in 0..stage { keeps_limit(starts, done, limits[done], end) }
+    invariant every other: [Size], other_cycle: Int {
+      if keeps_limits(other, limits, other_cycle) {
+        outlasts(starts, end, other, other_cycle, plenty)
+      }
+    }
+
     starts.push(end)
     end += limit else plenty
+  }
+
+  prove every need in needs { need.seconds + need.span.clearance <= plenty }
+  prove every other: [Size], other_cycle: Int, span: Span {
+    if fits(other, needs, limits, other_cycle)
+        and span.from < limits.size
+        and span.until < limits.size {
+      span.length(starts, end) >= min(plenty - span.clearance, span.length(other, other_cycle))
+    }
+  } by {
+    outlasts_in_span(starts, end, other, other_cycle, plenty, span)
   }
 
   (starts, end)
@@ -160,5 +217,6 @@ internal fn shortest_cycle(needs: [Need], limits: [Limit], ample: Size) -> Size 
     if placed is none { too_short = middle } else { enough = middle }
   }
 
+  proof no_shorter_cycle_works(needs, limits, too_short, enough)
   enough
 }
