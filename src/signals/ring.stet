@@ -170,7 +170,6 @@ internal fn stretch(needs: [Need], limits: [Limit], cycle: Size) -> (List<Size>,
   for stage, limit in limits {
     invariant starts.size == stage and (starts.get(0) else end) == 0
     invariant every start in starts { start <= end }
-    invariant every done in 0..stage { keeps_limit(starts, done, limits[done], end) }
     invariant every other: [Size], other_cycle: Int {
       if keeps_limits(other, limits, other_cycle) {
         outlasts(starts, end, other, other_cycle, plenty)

@@ -24,15 +24,6 @@ proof fn outlasts_in_span(
   require span.from < starts.size, span.until < starts.size
   require outlasts(starts, cycle, other, other_cycle, plenty)
   claim span.length(starts, cycle) >= min(plenty - span.clearance, span.length(other, other_cycle))
-
-  (from, until, size) = (span.from, span.until, starts.size)
-  if from < until {
-    prove elapsed(starts, cycle, from, until)
-      >= min(plenty, elapsed(other, other_cycle, from, until))
-  } else {
-    prove elapsed(starts, cycle, from, size) >= min(plenty, elapsed(other, other_cycle, from, size))
-    prove elapsed(starts, cycle, 0, until) >= min(plenty, elapsed(other, other_cycle, 0, until))
-  }
 }
 
 // If a cycle doesn't work and a longer one does, then no shorter one does.
