@@ -75,3 +75,66 @@ print(json.dumps({
   and unknown fields, odd names and options, and files that were empty, cut short or doubled.
 - The given cases, the examples, and README.md's library program, extended again and again up to a
   maximum.
+
+## 2027-01-08, a second review, at c626a04
+
+One more bug, a panic, seen only with 40 stages or more. No table that I checked was wrong. The code
+hasn't changed since the review above, so its bug and its questions still stand.
+
+### Bug: a large intersection that has a plan makes drafting panic
+
+The input has 43 stages and 43 equally busy cars, in a cycle of 516 s. Each car is in 21 stages, and
+each stage has 21 cars. There are no maximums, intergreens or buses. This prints it:
+
+```python
+import json
+size, cycle = 43, 516
+offsets = {at * at % size for at in range(1, size)}
+print(json.dumps({
+    "cycle": cycle,
+    "conflicts": [],
+    "movements": [{"name": f"m{car}", "type": "car", "count": 500, "lane_capacity": 1800}
+                  for car in range(size)],
+    "stages": [{"name": f"s{at}", "clearance": 3,
+                "movements": [f"m{car}" for car in range(size) if (at - car) % size in offsets]}
+               for at in range(size)],
+}))
+```
+
+- **Right answer:** 9 s of green for every stage, which gives every car 219 s and a load of 66%. The
+  cars' greens add up to the same in any timing, so one can only have more if another has less. The
+  program does give 9 s each for the same pattern with 11, 19 or 23 stages, at 12 s of cycle a stage.
+- **What it did:** after about a second, `tmp/main FILE` printed no plan, and exited with 101:
+
+      stopped: Convert at src/signals/inequalities.stet:124
+      The value doesn't fit the type it's converted to.
+
+- **Nearby:** `--cycle 430` and `431` give plans, and `451` and `564` panic. Of 43 drawn intersections
+  of 36 to 56 stages, with each car in half of them, 13 panicked in this way, the smallest with 40
+  stages. I stopped the other 30 after 15 s.
+- **How much it matters:** that's far more stages than an ordinary intersection has. I count it
+  because the ticket for intergreens settled that there is no limit on size, and README.md says that
+  finishing without a panic is tested on up to 100 stages.
+
+### For the owner to decide
+
+This adds to question 4 above. **The search can run for many minutes with no maximums, at a size that
+README.md's table puts under a minute.** With `size, cycle = 23, 304` in the script, it had printed
+nothing when I stopped it after 9 minutes and 30 seconds. A cycle of 276 took 13 s, and 299 took 60 s.
+So curing the hang with maximums may not cure this. Should there be a limit on size or time after all?
+
+### What I tried
+
+- Sizes between the last review's small and large ones. A separate exact solver agreed on 41,000 drawn
+  intersections of 7 to 14 stages, in cycles of 84 to 308 s, with each movement green once. It
+  compared every table of stages, extensions included, and whether the plan was refused. They had
+  intergreens, maximums, ties, counts of 0, and counts and capacities at their limits.
+- One change at a time, on 22,000 more in which movements may be green twice. Starting from another
+  stage changed no movement's green or payment. Maximums set to just what the tables use changed no
+  table. The cycle that a refusal named was always accepted.
+- For hangs at ordinary sizes, 23,000 repeating sequences with three buses, and 19,000 symmetric
+  intersections of up to 12 stages. The first took at most 3 s each, and the second under 1 s.
+- Files reached by a link, a broken link or a named pipe, slow and closed input, a full disk, and the
+  report piped back in. A byte order mark, UTF-16, huge exponents, a conflict with three names, and
+  names with control characters. Each was read properly or refused with exit code 2.
+- In the library, extending two buses in turn, and changing the intersection after drafting its plan.
