@@ -125,6 +125,14 @@ test "the examples with intergreens print their reports" with scenarios {
   })
 }
 
+test "an extension leaves a crossing that wraps its time on the way back to the plan"
+    with scenarios {
+  with_tool(() => {
+    expect run_command("-", input: example_file("wrapping-crossing.json"))
+      == CommandResult { stdout: example_file("wrapping-crossing.txt") }
+  })
+}
+
 test "an empty table of intergreens changes nothing" with scenarios {
   input = example.utf8_lossy().replace(`"stages"`, `"intergreens": [], "stages"`)
   with_tool(() => {

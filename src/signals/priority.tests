@@ -65,6 +65,46 @@ test "an extension can't take the green that an intergreen needs" {
   expect extend(base, "bus", 3600).plan.stages().map(stage => stage.green) == [47, 17, 20]
 }
 
+// The stages' greens in the plan, and with the bus extended by 10 s.
+fn both_tables(corner: Intersection) -> (List<Int>, List<Int>) {
+  base = draft(corner)
+  extended = extend(base, "bus", 10).plan
+  (base.stages().map(stage => stage.green), extended.stages().map(stage => stage.green))
+}
+
+test "a crossing that's green as the tables change keeps its minimum" {
+  (sequence, plain, extended) = each<(Str, List<Int>, List<Int>)>(
+    ("bus walk | main | side walk", [9, 51, 15], [19, 41, 15]),  // going back to the plan
+    ("side walk | main | bus walk", [15, 51, 9], [15, 41, 19]),  // going into the extension
+    ("side walk | bus walk | main", [15, 9, 51], [7, 19, 49]),   // Here no green spans the change.
+  )
+  movements = [bus("bus", 30), car("main", 900), car("side", 100), crossing("walk", 26)]
+  expect both_tables(site(90, movements, sequence)) == (plain, extended)
+}
+
+test "an intergreen that's running as the tables change is kept" {
+  movements = [bus("bus", 30), car("main", 900), car("side", 100), crossing("walk", 12)]
+  corner = site(90, movements, "bus | main | walk | side", 2, [intergreen("walk", "main", 24)])
+  expect both_tables(corner) == ([7, 47, 17, 11], [17, 37, 17, 11])
+}
+
+test "the bus gets less if a change of tables leaves no room for more" {
+  movements = [
+    bus("bus", 30),
+    car("main", 900, minimum: 47),
+    car("side", 100),
+    crossing("walk", 26),
+  ]
+  expect both_tables(site(90, movements, "bus walk | main | side walk"))
+    == ([9, 51, 15], [13, 47, 15])
+}
+
+test "a change of tables may take what a crossing has above its minimum" {
+  movements = [bus("bus", 30), car("main", 600), car("side", 300), crossing("walk", 32)]
+  expect both_tables(site(90, movements, "bus walk | main | side walk"))
+    == ([7, 45, 23], [17, 36, 22])
+}
+
 test "only a bus can have priority" {
   name = each("main", "walk", "tram")
   expect extend(busy_corner(), name, 5) fails NoSuchBus { .. }
