@@ -161,6 +161,47 @@ pub spec fn within_cycle(second: Int, cycle: Int) -> Int {
   if second < 0 { second + cycle } else if second >= cycle { second - cycle } else { second }
 }
 
+// The controller runs one table until second 0, and another from then on. In the cycles on either
+// side of that, the lights keep every minimum and every intergreen.
+pub spec fn is_safe_change(
+  site: Intersection,
+  before: [StageTiming],
+  after: [StageTiming],
+) -> Bool {
+  every second in -site.cycle..site.cycle {
+    every later in second..site.cycle {
+      // A movement that turns green after this second stays green for its minimum.
+      (every movement in site.movements {
+        if not shows_across(site, before, after, movement.name(), second)
+            and shows_across(site, before, after, movement.name(), second + 1)
+            and second < later <= second + movement.minimum() {
+          shows_across(site, before, after, movement.name(), later)
+        }
+      })
+        and every entry in site.intergreens {
+          if shows_across(site, before, after, entry.from, second)
+              and later <= second + entry.seconds {
+            not shows_across(site, before, after, entry.to, later)
+          }
+        }
+    }
+  }
+}
+
+pub spec fn shows_across(
+  site: Intersection,
+  before: [StageTiming],
+  after: [StageTiming],
+  name: Str,
+  second: Int,
+) -> Bool {
+  if second < 0 {
+    shows_green(site, before, name, second + site.cycle)
+  } else {
+    shows_green(site, after, name, second)
+  }
+}
+
 // The total, from which loads and payments are worked out, counts each green second once.
 pub proof fn total_green_matches_the_table(plan: Plan, movement: Size) {
   require movement < plan.site.movements.size

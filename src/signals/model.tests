@@ -222,6 +222,32 @@ fn is_safe(site: Intersection, timing: [Int]) -> Bool {
   site.intergreens.all(entry => gets(site, timing, entry) >= entry.seconds)
 }
 
+// Runs the plan, the other timing for one cycle, and the plan again. Returns whether every green
+// that starts and ends in that time is long enough, and every intergreen is kept.
+pub fn can_interrupt(site: Intersection, plan: [Int], other: [Int]) -> Bool {
+  shown = List.filled_by(
+    site.movements.size,
+    at => lights(site, plan, at) + lights(site, other, at) + lights(site, plan, at),
+  )
+  for at, movement in site.movements {
+    first_red = shown[at].find(false) else continue
+    var green = 0
+    for is_green in shown[at][first_red..] {
+      if not is_green and green > 0 and not is_long_enough(movement, green) { return false }
+      green = if is_green { green + 1 } else { 0 }
+    }
+  }
+
+  for entry in site.intergreens {
+    to = shown[position(site, entry.to)]
+    for second, is_green in shown[position(site, entry.from)] {
+      if is_green and to[second..].first_items(entry.seconds + 1).has(true) { return false }
+    }
+  }
+
+  true
+}
+
 fn splits(seconds: Int, parts: Int) -> List<List<Int>> {
   if parts == 1 {
     return if seconds >= 1 { [[seconds]] } else { [] }

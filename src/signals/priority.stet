@@ -1,7 +1,7 @@
 // Works out who would pay for a longer bus green.
 
 import ./intersection { PositiveSeconds }
-import ./plan { Plan }
+import ./plan { Plan, is_safe_change }
 
 // A movement's seconds of green in each cycle, without the extension and with it.
 pub data Change { movement: Size, before: Int, after: Int }
@@ -52,6 +52,15 @@ pub fn extend(base: Plan, bus_name: Str, seconds: PositiveSeconds) -> Extension 
         every green in result.plan.greens(at) { crossing.is_crossed_in(green.seconds) }
       }
     }
+  }
+
+  // Nor is anything cut short as the controller changes to the extension, or back.
+  claim if succeeds {
+    is_safe_change(base.site, base.stages(), result.plan.stages())
+  }
+
+  claim if succeeds {
+    is_safe_change(base.site, result.plan.stages(), base.stages())
   }
 
   claim if succeeds {

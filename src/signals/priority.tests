@@ -113,9 +113,11 @@ test "only a bus can have priority" {
 
 fn compare_with_model(small: Intersection, seconds: PositiveSeconds) {
   base = draft(small) catch CycleTooShort(_) | CycleTooLong(_) | MaximumTooShort(_) { return }
+  plain = base.stages().map(stage => stage.green)
   safe = model.safe_timings(small, small.cycle)
+    .filter(timing => model.can_interrupt(small, plain, timing))
   others = safe.map(timing => model.totals(small, timing))
-  before = model.totals(small, base.stages().map(stage => stage.green))
+  before = model.totals(small, plain)
 
   for at, movement in small.movements {
     if movement is not :bus(_) { continue }
@@ -144,7 +146,7 @@ fn compare_with_model(small: Intersection, seconds: PositiveSeconds) {
 
     // Once the bus is served, the movements bid to keep what they had. The bus gets the least
     // that's then possible, and the movements bid to gain. Then the stages do both.
-    had = model.shares(small, base.stages().map(stage => stage.green))
+    had = model.shares(small, plain)
     var left = safe.map(other => model.shares(small, other)).filter(other => other[at] >= due)
     left = model.movements_bid(small, left, ceilings: had)
     least = left.map(other => other[at]).min() else panic("bidding always leaves a timing")
