@@ -17,13 +17,13 @@ maximum, a minimum, an intergreen or the cycle, so each of these is refused. Is 
 2. Conflicting movements are never green together. A pair conflicts if it's in `conflicts`, or has an
    intergreen in either direction.
 3. Every green lasts its minimum, so whoever steps off in time gets across. Bus priority never
-   changes that.
+   changes that, even as the controller changes to an extension or back.
 4. A plan is refused for lack of time only if no timing keeps the minimums, intergreens and
    maximums, and the cycle that it asks for is the shortest that does.
 5. Spare seconds go to the most overloaded movements, among the timings that keep all three.
 6. Every movement that loses green to a bus is reported, with what it loses.
 7. No movement turns green until every intergreen to it has run out, counting round the end of the
-   cycle too. Bus priority never changes that.
+   cycle too. Bus priority never changes that, even as the controller changes to an extension or back.
 8. No stage gets more green than its maximum. Bus priority never changes that.
 9. A maximum that the timings would stay within anyway changes none of them, and a stage without one
    has no limit.
@@ -56,5 +56,7 @@ maximum, a minimum, an intergreen or the cycle, so each of these is refused. Is 
   they also help the most loaded movements.
 - Where no movement would notice, an extension shortens a stage no more than it has to, and what
   it adds goes to even out the stages.
+- If the library is asked to extend an extension, it's the changes between those two tables that are
+  safe, and not those to or from the first plan.
 - Movements that run together pay the same seconds, so payments can add up to more than the bus gains.
 - An unknown field in the file is refused, so that a misspelled setting can't fall back on a default.

@@ -30,10 +30,10 @@ test "a payer is overloaded only once its load passes 100%" {
 }
 
 test "the heading says so if the bus gets more than was asked" {
-  base = draft(samples.bus_between_crossings())
-  expect cost(base, extend(base, "bus", 5))
-    .starts_with("Extending bus by 5 s: in whole seconds it comes to 6 s\n")
-  expect cost(base, extend(base, "bus", 6)).starts_with("Extending bus by 6 s\n")
+  base = draft(samples.bus_that_gains_extra())
+  expect cost(base, extend(base, "bus", 3))
+    .starts_with("Extending bus by 3 s: in whole seconds it comes to 4 s\n")
+  expect cost(base, extend(base, "bus", 4)).starts_with("Extending bus by 4 s\n")
 }
 
 test "a name can't add a line to the report, or send the terminal a command" {

@@ -170,21 +170,43 @@ pub spec fn is_safe_change(
 ) -> Bool {
   every second in -site.cycle..site.cycle {
     every later in second..site.cycle {
-      // A movement that turns green after this second stays green for its minimum.
       (every movement in site.movements {
-        if not shows_across(site, before, after, movement.name(), second)
-            and shows_across(site, before, after, movement.name(), second + 1)
-            and second < later <= second + movement.minimum() {
-          shows_across(site, before, after, movement.name(), later)
-        }
+        keeps_minimum(site, before, after, movement, second, later)
       })
         and every entry in site.intergreens {
-          if shows_across(site, before, after, entry.from, second)
-              and later <= second + entry.seconds {
-            not shows_across(site, before, after, entry.to, later)
-          }
+          keeps_intergreen(site, before, after, entry, second, later)
         }
     }
+  }
+}
+
+// If the movement turns green after `second`, it's still green at any `later` within its minimum.
+pub spec fn keeps_minimum(
+  site: Intersection,
+  before: [StageTiming],
+  after: [StageTiming],
+  movement: Movement,
+  second: Int,
+  later: Int,
+) -> Bool {
+  if not shows_across(site, before, after, movement.name(), second)
+      and shows_across(site, before, after, movement.name(), second + 1)
+      and second < later <= second + movement.minimum() {
+    shows_across(site, before, after, movement.name(), later)
+  }
+}
+
+// If `from` is green at `second`, then `to` is red at any `later` within the intergreen.
+pub spec fn keeps_intergreen(
+  site: Intersection,
+  before: [StageTiming],
+  after: [StageTiming],
+  entry: Intergreen,
+  second: Int,
+  later: Int,
+) -> Bool {
+  if shows_across(site, before, after, entry.from, second) and later <= second + entry.seconds {
+    not shows_across(site, before, after, entry.to, later)
   }
 }
 

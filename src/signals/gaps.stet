@@ -33,6 +33,7 @@ internal spec fn keeps_after(site: Intersection, starts: [Size], cycle: Int, end
 internal fn needs_after(site: Intersection, clearances: [Seconds], ending: Size) -> List<Need> {
   require ending < site.stages.size
   proved require site.is_sound() and site.has_clearances(clearances)
+  claim every need in result { need.span.until < site.stages.size }
   claim every starts: [Size], cycle: Int {
     if keeps_minimums(site, starts, cycle) {
       ring.meets(starts, result, site.stages.size, cycle)

@@ -1,10 +1,11 @@
 // Drafts a timing plan for an intersection.
 
-part controller, controller_lemmas
+part controller, controller_lemmas, changeover_lemmas
 
+import ./changeover
 import ./gaps { keeps_intergreens }
 import ./sharing { Budget }
-import ./intersection { Intergreen, Intersection, Mistake, Seconds, Traffic }
+import ./intersection { Intergreen, Intersection, Mistake, Movement, Seconds, Traffic }
 import ./maximums { MaximumTooShort, keeps_maximums }
 import ./ring { Need, Span }
 import ./runs { keeps_minimums }
@@ -90,6 +91,7 @@ pub fn draft(site: Intersection) -> Plan
 // From here on, the green that an intergreen needs is just one more minimum.
 fn reserved(site: Intersection, clearances: [Seconds]) -> List<Need> {
   proved require site.is_sound() and site.has_clearances(clearances)
+  claim every need in result { need.span.until < site.stages.size }
   claim every starts: [Size], cycle: Int {
     ring.meets(starts, result, site.stages.size, cycle) == is_safe(site, starts, cycle)
   }
@@ -111,12 +113,19 @@ fn reserved(site: Intersection, clearances: [Seconds]) -> List<Need> {
 // Retimes the same cycle, to give a movement as many of the extra seconds as there's room for.
 internal fn Plan.with_priority(self, movement: Size, extra: Size) -> Plan {
   claim result.site == @site
+  claim is_safe_change(@site, @stages(), result.stages())
+  claim is_safe_change(@site, result.stages(), @stages())
 
+  minimums = reserved(@site, @clearances)
   limits = maximums.limits_of(@site, @clearances)
-  needs = ring.with_limits(reserved(@site, @clearances), limits, @site.cycle)
+  needs =
+    ring.with_limits(changeover.with_changes(minimums, @starts, @site.cycle), limits, @site.cycle)
   var budget = Budget(@site, @clearances, needs, @starts)
   budget.give_priority(movement, extra)
-  Plan { site: @site, clearances: @clearances, starts: budget.starts }
+  extended = Plan { site: @site, clearances: @clearances, starts: budget.starts }
+  proof change_is_safe(minimums, self, extended)
+  proof change_is_safe(minimums, extended, self)
+  extended
 }
 
 pub data StageTiming { name: Text, start: Int, green: Int, clearance: Int }

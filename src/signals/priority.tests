@@ -1,4 +1,4 @@
-import ./intersection { Crossing, Intersection, Movement, Traffic }
+import ./intersection { Intersection }
 import ./maximums { MaximumTooShort }
 import ./model
 import ./plan { CycleTooLong, CycleTooShort, draft }
@@ -186,24 +186,17 @@ test "the bus gets all that it can, at the fairest cost" (seed: u64, seconds: Po
   compare_with_model(model.small_site(seed), seconds)
 }
 
-test "the bus gets a second more than was asked if the minimums rule out the exact amount" {
-  small = samples.bus_between_crossings()
-  expect extend(draft(small), "bus", 5).bus == change(0, 14, 20)
+// Each crossing is at its minimum, so the bus could only gain by moving the one that wraps.
+test "a crossing with nothing to spare can't be moved across a change of tables" {
+  movements =
+    [bus("bus", 10), car("side", 300)] + ["p", "q", "r", "s"].map(name => crossing(name, 21.6))
+  small = site(60, movements, "bus s p | side p q | bus q r | side r s")
+  expect extend(draft(small), "bus", 5).bus == change(0, 14, 14)
   compare_with_model(small, 5)
 }
 
 test "the bus gets a second more than was asked if that spares a payer" {
-  movements: List<Movement> = [
-    :car(Traffic { name: "a", count: 600, lane_capacity: 1800, minimum: 2 }),
-    :car(Traffic { name: "b", count: 257, lane_capacity: 1651, lanes: 2, minimum: 2 }),
-    :bus(Traffic { name: "bus", count: 300, lane_capacity: 1200, lanes: 3, minimum: 3 }),
-    :pedestrian(Crossing { name: "walk", length: 3.52, walking_speed: 1.76, step_off: 4 }),
-    :bus(Traffic { name: "c", count: 1824, lane_capacity: 1255, lanes: 3, minimum: 2 }),
-    :bus(Traffic { name: "d", count: 1833, lane_capacity: 815, minimum: 1 }),
-  ]
-  var small = site(22, movements, "a bus d | b bus walk | a walk | b c d")
-  for at, clearance in [0, 0, 1, 1] { small.stages[at].clearance = clearance }
-
+  small = samples.bus_that_gains_extra()
   extension = extend(draft(small), "bus", 3)
   expect extension.bus == change(2, 5, 9) and extension.payers == [change(4, 11, 9)]
   compare_with_model(small, 3)

@@ -115,6 +115,7 @@ internal spec fn keeps_minimums(site: Intersection, starts: [Size], cycle: Int) 
 internal fn minimums(site: Intersection, clearances: [Seconds]) -> List<Need> {
   require site.stages.size > 0
   proved require site.has_clearances(clearances)
+  claim every need in result { need.span.until < site.stages.size }
   claim every starts: [Size], cycle: Int {
     ring.meets(starts, result, site.stages.size, cycle) == keeps_minimums(site, starts, cycle)
   }

@@ -44,9 +44,17 @@ pub fn with_maximums(take base: Intersection, maximums: [PositiveSeconds?]) -> I
   base
 }
 
-// Each crossing is at its minimum, so the bus's two greens can only grow together.
-pub fn bus_between_crossings() -> Intersection {
-  movements =
-    [bus("bus", 10), car("side", 300)] + ["p", "q", "r", "s"].map(name => crossing(name, 21.6))
-  site(60, movements, "bus s p | side p q | bus q r | side r s")
+// Extending the bus by 4 s costs less here than extending it by 3 s.
+pub fn bus_that_gains_extra() -> Intersection {
+  movements: List<Movement> = [
+    :car(Traffic { name: "a", count: 600, lane_capacity: 1800, minimum: 2 }),
+    :car(Traffic { name: "b", count: 257, lane_capacity: 1651, lanes: 2, minimum: 2 }),
+    :bus(Traffic { name: "bus", count: 300, lane_capacity: 1200, lanes: 3, minimum: 3 }),
+    :pedestrian(Crossing { name: "walk", length: 3.52, walking_speed: 1.76, step_off: 4 }),
+    :bus(Traffic { name: "c", count: 1824, lane_capacity: 1255, lanes: 3, minimum: 2 }),
+    :bus(Traffic { name: "d", count: 1833, lane_capacity: 815, minimum: 1 }),
+  ]
+  var small = site(22, movements, "a bus d | b bus walk | a walk | b c d")
+  for at, clearance in [0, 0, 1, 1] { small.stages[at].clearance = clearance }
+  small
 }
