@@ -1,4 +1,5 @@
 import random
+import ./intersection { PositiveSeconds }
 import ./model
 import ./plan { CycleTooLong, CycleTooShort, Plan, draft }
 import ./priority { extend }
@@ -61,6 +62,24 @@ test "maximums that the timings stay within change none of them" {
       limited = draft(just_above(base, extended, edit rng))
       expect extend(limited, movement.name(), 3).plan.stages() == extended.stages()
     }
+  }
+}
+
+// Nine equally busy cars, in nine stages that run three times a cycle.
+fn three_rounds(cycle: PositiveSeconds, maximum: PositiveSeconds?) -> Intersection {
+  movements = "a b c d e f g h i".words().map(name => car(name, 500))
+  round = "a c d h | b d f g | b d e i | b c g i | c e g h | d f h i | a c e f | a e g i | a b f h"
+  roads = site(cycle, movements, "{round} | {round} | {round}", clearance: 3)
+  with_maximums(roads, List.filled(27, maximum))
+}
+
+test "maximums that aren't reached don't stall a sequence that repeats" {
+  expect greens(draft(three_rounds(360, 25))).map(green => "{green}").join(" ")
+    == "8 11 10 12 12 13 12 9 9 8 10 10 11 12 12 12 9 8 7 10 10 11 12 12 12 9 8"
+  expect greens(draft(three_rounds(369, 25))).map(green => "{green}").join(" ")
+    == "8 11 11 12 13 13 13 10 9 8 11 10 12 12 13 12 9 9 8 10 10 11 12 12 12 9 8"
+  for cycle in [378, 387] {
+    expect greens(draft(three_rounds(cycle, 25))) == greens(draft(three_rounds(cycle, none)))
   }
 }
 
