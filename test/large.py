@@ -71,6 +71,34 @@ def repeating(seed):
     return {"cycle": cycle, "movements": movements, "conflicts": [], "stages": stages}
 
 
+# Equally busy cars, any two of which share about as many stages as any other two. Fractions of a
+# second often fit these where whole seconds don't, and each round multiplies the ways in which they do.
+def balanced(seed):
+    rng = random.Random(seed)
+    size, offsets = rng.choice([(9, [0, 1, 3, 4]), (11, [1, 3, 4, 5, 9]), (13, [0, 1, 3, 9])])
+    sequence = shifted(size, offsets)
+    rng.shuffle(sequence)
+    sequence *= rng.randint(2, 4)
+    return equal_cars(sequence, cycle=rng.randint(12 * len(sequence), 16 * len(sequence)))
+
+
+def shifted(size, offsets):
+    return [[(at - offset) % size for offset in offsets] for at in range(size)]
+
+
+# `sequence` has the numbers of each stage's cars.
+def equal_cars(sequence, cycle):
+    movements = [
+        {"name": f"m{car}", "type": "car", "count": 500, "lane_capacity": 1800, "minimum": 7}
+        for car in sorted(set().union(*sequence))
+    ]
+    stages = [
+        {"name": f"s{at}", "movements": [f"m{car}" for car in cars], "clearance": 3}
+        for at, cars in enumerate(sequence)
+    ]
+    return {"cycle": cycle, "movements": movements, "conflicts": [], "stages": stages}
+
+
 # Gives every conflict an intergreen each way, and leaves the clearances to be worked out. Those that
 # have a stage in between are up to `longest`, so that many of them need green reserved.
 def with_table(site, cycle, longest):
@@ -206,13 +234,24 @@ def check_sharing(site, timing, totals):
         ) or not keeps_intergreens(site, moved), f"stage {giver} should give stage {taker} a second"
 
 
+def run(site, timeout):
+    return subprocess.run(
+        [os.environ["PROGRAM"], "-"],
+        input=input_for(site), capture_output=True, text=True, timeout=timeout,
+    )
+
+
+# Returns the report, and the seconds of processor time that it took.
+def timed_report(site, timeout):
+    started = os.times().children_user
+    outcome = run(site, timeout)
+    assert outcome.returncode == 0, outcome
+    return outcome.stdout, os.times().children_user - started
+
+
 # Returns each movement's seconds of green, and the parts of the report that are about extensions.
 def check_draft(site, timeout):
-    printed = subprocess.run(
-        [os.environ["PROGRAM"], "-"],
-        input=input_for(site), stdout=subprocess.PIPE, text=True, timeout=timeout, check=True,
-    ).stdout
-
+    printed, _ = timed_report(site, timeout)
     _, stage_table, movement_table, *extensions = printed.split("\n\n")
     before = run_table(site, stage_table)
     assert {row[0]: int(row[3]) for row in rows_of(movement_table)} == before
@@ -246,6 +285,17 @@ def check_with_maximums(site, timeout):
             run_table(site, table)
 
 
+# Gives each stage that has no maximum one that it doesn't reach.
+def check_unreached_maximums(site):
+    printed, seconds = timed_report(site, timeout=30)
+    longest = max(timing_of(printed.split("\n\n")[1]))
+    for maximum in [longest + 2, 2 * longest]:
+        stages = [{"maximum": maximum, **stage} for stage in site["stages"]]
+        limited, limited_seconds = timed_report({**site, "stages": stages}, timeout=30)
+        assert limited == printed
+        assert limited_seconds < 2 * seconds + 0.5, (seconds, limited_seconds)
+
+
 check(intersection(0, stage_count=100, movement_count=300, scattered=False))
 check(intersection(1, stage_count=40, movement_count=60, scattered=False, crossing_count=20))
 check(intersection(2, stage_count=12, movement_count=24, scattered=True, crossing_count=6))
@@ -274,3 +324,10 @@ check_with_maximums(with_maximums(site, 60, 150), timeout=60)
 
 for seed in range(25):
     check_with_maximums(with_maximums(repeating(seed), 12, 28), timeout=10)
+
+# Maximums that aren't reached add little time, even beside one that is.
+for seed in range(16):
+    site = balanced(seed)
+    if seed % 2:
+        site["stages"][0]["maximum"] = 7
+    check_unreached_maximums(site)
