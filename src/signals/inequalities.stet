@@ -1,91 +1,79 @@
-// Finds whole numbers that satisfy linear inequalities, by the simplex method with cuts and
-// branching.
+// Finds whole numbers that satisfy linear inequalities, by the simplex method with branching.
 
 // The sum of each unknown times its weight is at least `least`.
 internal data Inequality { weights: List<Int>, least: Int }
 
-internal data Bounds { low: Size, high: Size }
+// Returns a value of 0 or more for each unknown, or none if there's no solution.
+internal fn solve(inequalities: [Inequality], unknown_count: Size) -> List<Size>? {
+  var untried: List<Tableau> = [Tableau.new(inequalities, unknown_count)]
+  loop {
+    var tableau = try untried.pop()
+    if not tableau.make_feasible() { continue }
 
-// Returns a value for each unknown within its bounds, or none if there's no solution.
-internal fn solve(inequalities: [Inequality], bounds: [Bounds]) -> List<Size>? {
-  var untried: List<List<Bounds>> = [copy bounds]
-  while untried.pop() is some(region) {
-    var tableau = Tableau.new(inequalities, region)
-    if not tableau.tighten() { continue }
-
-    numerators = List.filled_by(region.size, unknown => tableau.numerator(unknown))
-    floors = List<Size>.filled_by(
-      region.size,
-      unknown => region[unknown].low + numerators[unknown] / tableau.denominator,
-    )
-
-    // Splitting the widest range keeps the search from creeping along one unknown a step at a time.
-    fractional = List<Size>
-        .filled_by(region.size, unknown => unknown)
-        .filter(unknown => numerators[unknown] % tableau.denominator != 0)
-        .max_by(unknown => region[unknown].high - region[unknown].low)
-      else return floors
-
-    var below = copy region, above = copy region
-    below[fractional].high = floors[fractional]
-    above[fractional].low = floors[fractional] + 1
-    untried.push(below)
-    untried.push(above)
+    fraction = tableau.steadiest_fraction() else return tableau.solution()
+    for branch in fraction.branches(tableau.denominator) {
+      var narrowed = copy tableau
+      narrowed.rows.push(branch)
+      untried.push(narrowed)
+    }
   }
-
-  none
 }
 
-// The variables are how far each unknown is above its low bound, followed by the slack in each
-// constraint. None may be negative. Those in `columns` are at 0, and each row gives another in
-// terms of them. All entries are over one denominator, so nothing is rounded.
+// The variables are the unknowns, followed by the slack in each constraint. None may be negative.
+// Those in `columns` are at 0, and each row gives another in terms of them. All entries are over
+// one denominator, so nothing is rounded.
 type Tableau { columns: List<Size>, rows: List<Row>, denominator: Int }
 type Row { variable: Size, weights: List<Int>, value: Int }
 
-fn Tableau.new(inequalities: [Inequality], region: [Bounds]) -> Tableau {
-  columns = List<Size>.filled_by(region.size, unknown => unknown)
-  var rows = List<Row>()
-  for inequality in inequalities {
-    value =
-      columns.sum(unknown => inequality.weights[unknown] * region[unknown].low) - inequality.least
-    rows.push(Row { variable: columns.size + rows.size, weights: inequality.weights, value })
-  }
+fn Tableau.new(inequalities: [Inequality], unknown_count: Size) -> Tableau {
+  rows = List.filled_by(inequalities.size, at => Row {
+    variable: unknown_count + at,
+    weights: inequalities[at].weights,
+    value: -inequalities[at].least,
+  })
 
-  for unknown, bounds in region {
-    weights = columns.map(column => if column == unknown { -1 } else { 0 })
-    rows.push(Row { variable: columns.size + rows.size, weights, value: bounds.high - bounds.low })
-  }
-
-  Tableau { columns, rows, denominator: 1 }
+  Tableau { columns: List.filled_by(unknown_count, unknown => unknown), rows, denominator: 1 }
 }
 
-fn Tableau.numerator(self, variable: Size) -> Int {
-  if @rows.first_where(each => each.variable == variable) is some(row) { row.value } else { 0 }
+fn Tableau.solution(self) -> List<Size> {
+  var values = List<Size>.filled(@columns.size, 0)
+  for row in @rows {
+    if row.variable < values.size { values[row.variable] = row.value / @denominator }
+  }
+
+  values
 }
 
-// Cuts alone can be slow to finish, and each makes the tableau larger, so branching takes over.
-const cuts_per_region = 8
+// Of the unknowns that aren't whole, returns the fraction that the columns move least. They have to
+// go furthest to round that one, so it leaves the least to search.
+fn Tableau.steadiest_fraction(self) -> Row? {
+  @rows
+    .filter(row => row.variable < @columns.size and row.value % @denominator != 0)
+    .map(row => @fraction_of(row))
+    .min_by(fraction => fraction.weights.sum(weight => i128(weight).abs()))
+}
 
-// Looks for a solution, and cuts it off if it has fractions. Returns false if none is left.
+// Takes the whole numbers out of a row. What's left is between 0 and 1 now, but is whole in any
+// solution.
 //
-// Where half seconds would fit in many ways and whole ones in none, a cut shows that at once.
-// Branching would have to try every way.
-fn Tableau.tighten(edit self) -> Bool {
-  for _ in 0..cuts_per_region {
-    if not @make_feasible() { return false }
-    row = @rows.find_where(each => each.value % @denominator != 0) else return true
-    @add_cut(row)
-  }
+// Branching on the unknown itself would stall where others can stand in for it, as when a stage
+// runs several times a cycle: the fraction would just pass from one to the next. Trading whole
+// seconds between them doesn't move this.
+fn Tableau.fraction_of(self, row: Row) -> Row {
+  weights = row.weights.map(weight => {
+    above = weight.floor_mod(@denominator)
+    if above > @denominator / 2 { above - @denominator } else { above }
+  })
 
-  @make_feasible()
+  Row { variable: @columns.size + @rows.size, weights, value: row.value.floor_mod(@denominator) }
 }
 
-// Gomory's cut. The row's variable is only whole if the columns make up its fraction, so every
-// solution in whole numbers meets the new constraint, and the present one doesn't.
-fn Tableau.add_cut(edit self, row: Size) {
-  weights = @rows[row].weights.map(weight => (-weight).floor_mod(@denominator))
-  value = -@rows[row].value.floor_mod(@denominator)
-  @rows.push(Row { variable: @columns.size + @rows.size, weights, value })
+// A fraction has to fall to 0 or less, or else rise to 1 or more. The nearer comes last, so that
+// it's tried first.
+fn Row.branches(self, denominator: Int) -> [Row; 2] {
+  down = Row { variable: @variable, weights: @weights.map(weight => -weight), value: -@value }
+  up = Row { ..self, value: @value - denominator }
+  if down.value > up.value { [up, down] } else { [down, up] }
 }
 
 // Returns false if not even fractions would do. Always choosing the lowest variable (Bland's rule)

@@ -1,9 +1,7 @@
-const up_to_six = Bounds { low: 0, high: 6 }
-
 test "a solution in fractions isn't enough" {
   at_least_half = Inequality { weights: [2], least: 1 }
-  expect solve([at_least_half], [up_to_six]) == [1]
-  expect solve([at_least_half, Inequality { weights: [-2], least: -1 }], [up_to_six]) is none
+  expect solve([at_least_half], 1) == [1]
+  expect solve([at_least_half, Inequality { weights: [-2], least: -1 }], 1) is none
 }
 
 type Small = Int where -5 <= it <= 5
@@ -27,7 +25,13 @@ test "it finds a solution just when trying every value does" (
     }
   }
 
-  match solve(inequalities, [up_to_six, up_to_six, Bounds { low: 1, high: 3 }]) {
+  bounds = [
+    Inequality { weights: [-1, 0, 0], least: -6 },
+    Inequality { weights: [0, -1, 0], least: -6 },
+    Inequality { weights: [0, 0, 1], least: 1 },
+    Inequality { weights: [0, 0, -1], least: -3 },
+  ]
+  match solve(inequalities + bounds, 3) {
     some(found) => expect solutions.has(found)
     none => expect solutions.is_empty()
   }

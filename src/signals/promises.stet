@@ -1,6 +1,6 @@
 // Decides how a movement's green is split, if it has more than one run in a cycle.
 
-import ./inequalities { Bounds, Inequality }
+import ./inequalities { Inequality }
 import ./ring { Need, Span }
 
 // The spans are to have this many seconds of green between them.
@@ -35,7 +35,7 @@ internal fn split(
   all = minimums.map(need => Promise { spans: [need.span], seconds: need.seconds }) + promises
   var rules = all.map(promise => promise.on_lengths(stage_count))
   rules.push(Inequality { weights: List.filled(stage_count, -1), least: -cycle })
-  lengths = try inequalities.solve(rules, List.filled(stage_count, Bounds { low: 0, high: cycle }))
+  lengths = try inequalities.solve(rules, stage_count)
 
   // If the stages don't fill the cycle, this leaves the rest to the last of them.
   starts = List<Size>.filled_by(stage_count, stage => lengths[..stage].sum())
