@@ -83,7 +83,7 @@ pub fn draft(site: Intersection) -> Plan
     fail CycleTooShort { cycle: site.cycle, required: ring.shortest_cycle(minimums, limits, ample) }
   }
 
-  var budget = Budget(site, clearances, needs, starts)
+  var budget = Budget(site, clearances, minimums, limits, starts)
   budget.share_out()
   Plan { site, clearances, starts: budget.starts }
 }
@@ -118,9 +118,8 @@ internal fn Plan.with_priority(self, movement: Size, extra: Size) -> Plan {
 
   minimums = reserved(@site, @clearances)
   limits = maximums.limits_of(@site, @clearances)
-  needs =
-    ring.with_limits(changeover.with_changes(minimums, @starts, @site.cycle), limits, @site.cycle)
-  var budget = Budget(@site, @clearances, needs, @starts)
+  needs = changeover.with_changes(minimums, @starts, @site.cycle)
+  var budget = Budget(@site, @clearances, needs, limits, @starts)
   budget.give_priority(movement, extra)
   extended = Plan { site: @site, clearances: @clearances, starts: budget.starts }
   proof change_is_safe(minimums, self, extended)

@@ -1,7 +1,7 @@
 // Decides how a movement's green is split, if it has more than one run in a cycle.
 
 import ./inequalities { Inequality }
-import ./ring { Need, Span }
+import ./ring { Limit, Need, Span }
 
 // The spans are to have this many seconds of green between them.
 internal data Promise { spans: List<Span>, seconds: Int }
@@ -21,27 +21,37 @@ internal fn Promise.gaps(self) -> List<Span> {
 }
 
 // Returns needs of single spans that add up to the promises, or none if the promises can't be kept.
-// If any split fits beside the minimums, this one does.
+// If any split fits beside the minimums and limits, this one does.
 internal fn split(
   promises: [Promise],
   minimums: [Need],
-  stage_count: Size,
+  limits: [Limit],
   cycle: Size,
 ) -> List<Need>? {
   if promises.all(promise => promise.spans.size == 1) {
     return promises.map(promise => Need { span: promise.spans[0], seconds: promise.seconds })
   }
 
+  stage_count = limits.size
   all = minimums.map(need => Promise { spans: [need.span], seconds: need.seconds }) + promises
   var rules = all.map(promise => promise.on_lengths(stage_count))
   rules.push(Inequality { weights: List.filled(stage_count, -1), least: -cycle })
+
+  // The limits come last, so the search only turns to one when it has a timing that passes it.
+  for stage, limit in limits {
+    longest = limit else continue
+    weights = List.filled_by(stage_count, at => if at == stage { -1 } else { 0 })
+    rules.push(Inequality { weights, least: -longest })
+  }
+
   lengths = try inequalities.solve(rules, stage_count)
 
-  // If the stages don't fill the cycle, this leaves the rest to the last of them.
+  // The stages may not fill the cycle. Any that has room can take the rest, as that breaks no need.
   starts = List<Size>.filled_by(stage_count, stage => lengths[..stage].sum())
+  end = lengths.sum()
   promises.flat_map(promise => promise.spans.map(span => Need {
     span,
-    seconds: span.green(starts, cycle),
+    seconds: span.green(starts, end),
   }))
 }
 

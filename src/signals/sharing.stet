@@ -6,7 +6,7 @@
 
 import ./intersection { Intersection, Movement, Seconds }
 import ./promises { Promise }
-import ./ring { Need }
+import ./ring { Limit, Need }
 import ./runs
 
 // A bidder for spare seconds. `ceiling` is the most that its promise could still reach.
@@ -46,30 +46,31 @@ fn Account.is_needier_than(self, other: Account) -> Bool {
 
 internal type Budget {
   internal readonly cycle: Size,
-  internal readonly stage_count: Size,
-  internal readonly minimums: List<Need>,  // A stage's maximum is a minimum for all the others.
-  internal readonly starts: List<Size>,    // a timing that keeps every promise so far
+  internal readonly minimums: List<Need>,
+  internal readonly limits: List<Limit>,  // one for each stage
+  internal readonly starts: List<Size>,   // a timing that keeps every promise so far
   movement_count: Size,
   accounts: List<Account>,  // one for each movement, then for each stage, and then for a bus's red
 }
-  // However the seconds are shared, they never come out of a minimum.
-  claim ring.meets(@starts, @minimums, @stage_count, @cycle)
+  // However the seconds are shared, they never come out of a minimum, or pass a maximum.
+  claim ring.fits(@starts, @minimums, @limits, @cycle)
 
 // Reserves the minimums, given any timing that keeps them.
 internal fn Budget.new(
   site: Intersection,
   clearances: [Seconds],
   minimums: [Need],
+  limits: [Limit],
   starts: [Size],
 ) -> Budget {
   proved require site.has_clearances(clearances)
-  proved require ring.meets(starts, minimums, site.stages.size, site.cycle)
+  proved require ring.fits(starts, minimums, limits, site.cycle)
 
   stage_count = site.stages.size
   movement_count = site.movements.size
   accounts = site.movements.map(movement => movement_account(site, clearances, movement))
     + List.filled_by(stage_count, stage => stage_account(site, stage, clearances[stage]))
-  Budget { cycle: site.cycle, stage_count, minimums, starts, movement_count, accounts }
+  Budget { cycle: site.cycle, minimums, limits, starts, movement_count, accounts }
 }
 
 // Shares out the cycle again, serving one movement before all others, with up to `extra` seconds
@@ -91,7 +92,7 @@ internal fn Budget.give_priority(edit self, movement: Size, extra: Size) {
   @share_out()
 
   // Whatever is left evens out the stages.
-  for edit account in @accounts[@movement_count..][..@stage_count] { account.ceiling = @cycle }
+  for edit account in @accounts[@movement_count..][..@limits.size] { account.ceiling = @cycle }
   @share_out()
 }
 
@@ -145,9 +146,9 @@ fn Budget.offer_second(edit self, at: Size) {
 
 // Finds a timing that keeps every minimum and every promise.
 fn Budget.place_stages(self) -> List<Size>? {
-  claim if result is some(starts) { ring.meets(starts, @minimums, @stage_count, @cycle) }
+  claim if result is some(starts) { ring.fits(starts, @minimums, @limits, @cycle) }
 
   promised = @accounts.map(account => account.promise)
-  shares = try promises.split(promised, @minimums, @stage_count, @cycle)
-  ring.place(@minimums + shares, @stage_count, @cycle)
+  shares = try promises.split(promised, @minimums, @limits, @cycle)
+  ring.place(ring.with_limits(@minimums, @limits, @cycle) + shares, @limits.size, @cycle)
 }
