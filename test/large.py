@@ -82,6 +82,11 @@ def balanced(seed):
     return equal_cars(sequence, cycle=rng.randint(12 * len(sequence), 16 * len(sequence)))
 
 
+# A car runs in a stage if the difference of their numbers is a square. These are the hardest to share.
+def squares(size, cycle):
+    return equal_cars(shifted(size, {at * at % size for at in range(1, size)}), cycle)
+
+
 def shifted(size, offsets):
     return [[(at - offset) % size for offset in offsets] for at in range(size)]
 
@@ -296,6 +301,12 @@ def check_unreached_maximums(site):
         assert limited_seconds < 2 * seconds + 0.5, (seconds, limited_seconds)
 
 
+def check_gives_up(site):
+    outcome = run(site, timeout=120)
+    refusal = "greens: the search for the fairest timing is too large: use fewer stages\n"
+    assert (outcome.returncode, outcome.stdout, outcome.stderr) == (3, "", refusal), outcome
+
+
 check(intersection(0, stage_count=100, movement_count=300, scattered=False))
 check(intersection(1, stage_count=40, movement_count=60, scattered=False, crossing_count=20))
 check(intersection(2, stage_count=12, movement_count=24, scattered=True, crossing_count=6))
@@ -331,3 +342,6 @@ for seed in range(16):
     if seed % 2:
         site["stages"][0]["maximum"] = 7
     check_unreached_maximums(site)
+
+# The search's numbers outgrow 64 bits on this one.
+check_gives_up(squares(71, cycle=852))
