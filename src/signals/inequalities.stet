@@ -1,5 +1,7 @@
 // Finds whole numbers that satisfy linear inequalities, by the simplex method with branching.
 
+must only panic explicitly
+
 // The sum of each unknown times its weight is at least `least`.
 internal data Inequality { weights: List<Int>, least: Int }
 
