@@ -3,6 +3,7 @@ import io
 import json
 import system
 import ./report
+import ./signals/effort { SearchTooLarge }
 import ./signals/intersection { Intersection, PositiveSeconds }
 import ./signals/plan { CycleTooLong, CycleTooShort }
 import ./signals/priority
@@ -40,7 +41,13 @@ fn complain(code: u8, message: Str) -> u8 {
 fn main() -> u8 {
   options = cli.read<Options>("greens") catch e { return cli.report(e) }
   io.write_stdout(answer(options)) catch e {
-    return complain(if e is CycleTooShort(_) | CycleTooLong(_) { 1 } else { 2 }, "{e}")
+    code: u8 = match e {
+      CycleTooShort(_) | CycleTooLong(_) => 1
+      SearchTooLarge(_) => 3
+      else => 2
+    }
+
+    return complain(code, "{e}")
   }
 
   0

@@ -2,11 +2,20 @@
 
 must only panic explicitly
 
+import ./effort { SearchTooLarge }
+
+// Any Int that can be negated.
+internal type Entry = Int where it > Int.min_value()
+type Denominator = Int where it > 0
+
 // The sum of each unknown times its weight is at least `least`.
-internal data Inequality { weights: List<Int>, least: Int }
+internal data Inequality { weights: List<Entry>, least: Entry }
 
 // Returns a value of 0 or more for each unknown, or none if there's no solution.
-internal fn solve(inequalities: [Inequality], unknown_count: Size) -> List<Size>? {
+internal fn solve(inequalities: [Inequality], unknown_count: Size) -> List<Int>?
+    fails SearchTooLarge {
+  require every each in inequalities { each.weights.size == unknown_count }
+
   var untried: List<Tableau> = [Tableau.new(inequalities, unknown_count)]
   loop {
     var tableau = try untried.pop()
@@ -24,21 +33,26 @@ internal fn solve(inequalities: [Inequality], unknown_count: Size) -> List<Size>
 // The variables are the unknowns, followed by the slack in each constraint. None may be negative.
 // Those in `columns` are at 0, and each row gives another in terms of them. All entries are over
 // one denominator, so nothing is rounded.
-type Tableau { columns: List<Size>, rows: List<Row>, denominator: Int }
-type Row { variable: Size, weights: List<Int>, value: Int }
+type Tableau { columns: List<Size>, rows: List<Row>, denominator: Denominator }
+  claim every row in @rows { row.weights.size == @columns.size }
+
+type Row { variable: Size, weights: List<Entry>, value: Entry }
 
 fn Tableau.new(inequalities: [Inequality], unknown_count: Size) -> Tableau {
+  proved require every each in inequalities { each.weights.size == unknown_count }
+
+  columns = List<Size>.filled_by(unknown_count, unknown => unknown)
   rows = List.filled_by(inequalities.size, at => Row {
-    variable: unknown_count + at,
+    variable: columns.size + at,
     weights: inequalities[at].weights,
     value: -inequalities[at].least,
   })
 
-  Tableau { columns: List.filled_by(unknown_count, unknown => unknown), rows, denominator: 1 }
+  Tableau { columns, rows, denominator: 1 }
 }
 
-fn Tableau.solution(self) -> List<Size> {
-  var values = List<Size>.filled(@columns.size, 0)
+fn Tableau.solution(self) -> List<Int> {
+  var values = List.filled(@columns.size, 0)
   for row in @rows {
     if row.variable < values.size { values[row.variable] = row.value / @denominator }
   }
@@ -62,7 +76,7 @@ fn Tableau.steadiest_fraction(self) -> Row? {
 // runs several times a cycle: the fraction would just pass from one to the next. Trading whole
 // seconds between them doesn't move this.
 fn Tableau.fraction_of(self, row: Row) -> Row {
-  weights = row.weights.map(weight => {
+  weights: List<Entry> = row.weights.map(weight => {
     above = weight.floor_mod(@denominator)
     if above > @denominator / 2 { above - @denominator } else { above }
   })
@@ -72,7 +86,9 @@ fn Tableau.fraction_of(self, row: Row) -> Row {
 
 // A fraction has to fall to 0 or less, or else rise to 1 or more. The nearer comes last, so that
 // it's tried first.
-fn Row.branches(self, denominator: Int) -> [Row; 2] {
+fn Row.branches(self, denominator: Denominator) -> [Row; 2] {
+  proved require @value >= 0
+
   down = Row { variable: @variable, weights: @weights.map(weight => -weight), value: -@value }
   up = Row { ..self, value: @value - denominator }
   if down.value > up.value { [up, down] } else { [down, up] }
@@ -96,6 +112,8 @@ fn Tableau.make_feasible(edit self) -> Bool {
 
 // Exchanges a row's variable with a column's.
 fn Tableau.pivot(edit self, row: Size, column: Size) {
+  proved require row < @rows.size and column < @columns.size and @rows[row].weights[column] > 0
+
   chosen = copy @rows[row]
   pivot = chosen.weights[column]
   denominator = replace(edit @denominator, pivot)
@@ -107,15 +125,21 @@ fn Tableau.pivot(edit self, row: Size, column: Size) {
 
     for at in 0..chosen.weights.size {
       other.weights[at] =
-        Int((i128(other.weights[at]) * pivot - i128(factor) * chosen.weights[at]) / denominator)
+        quotient(i128(other.weights[at]) * pivot - i128(factor) * chosen.weights[at], denominator)
     }
 
     other.weights[column] = factor
-    other.value = Int((i128(other.value) * pivot - i128(factor) * chosen.value) / denominator)
+    other.value = quotient(i128(other.value) * pivot - i128(factor) * chosen.value, denominator)
   }
 
-  var weights = chosen.weights.map(weight => -weight)
+  var weights: List<Entry> = chosen.weights.map(weight => -weight)
   weights[column] = denominator
   @rows[row] = Row { variable: @columns[column], weights, value: -chosen.value }
   @columns[column] = chosen.variable
+}
+
+fn quotient(dividend: i128, divisor: Denominator) -> Entry fails SearchTooLarge {
+  // Nearly all fit in 64 bits, where dividing is quicker.
+  if Entry.of(dividend) is some(small) { return small / divisor }
+  Entry.of(dividend / divisor) else fail SearchTooLarge {}
 }

@@ -12,11 +12,8 @@ fn satisfies(inequalities: [Inequality], x: Int, y: Int, z: Int) -> Bool {
   )
 }
 
-test "it finds a solution just when trying every value does" (
-  rows: [(Small, Small, Small, Small); 4],
-) {
-  inequalities = rows.map(row => Inequality { weights: [row.0, row.1, row.2], least: row.3 })
-  var solutions = List<List<Size>>()
+fn compare_with_trying(inequalities: [Inequality]) {
+  var solutions = List<List<Int>>()
   for x in 0..=6 {
     for y in 0..=6 {
       for z in 1..=3 {
@@ -35,4 +32,23 @@ test "it finds a solution just when trying every value does" (
     some(found) => expect solutions.has(found)
     none => expect solutions.is_empty()
   }
+}
+
+test "it finds a solution just when trying every value does" (
+  rows: [(Small, Small, Small, Small); 4],
+) {
+  compare_with_trying(rows.map(row => Inequality { weights: [row.0, row.1, row.2], least: row.3 }))
+}
+
+test "with large weights, it's exact or else it gives up" (rows: [(i32, i32, i32, i32); 4]) {
+  inequalities = rows.map(row => Inequality { weights: [row.0, row.1, row.2], least: row.3 })
+  compare_with_trying(inequalities) catch SearchTooLarge(_) {}
+}
+
+test "it gives up on a number that doesn't fit in 64 bits" {
+  large = Entry(1 << 40)
+  expect solve(
+    [Inequality { weights: [large, 0], least: 1 }, Inequality { weights: [0, large], least: 1 }],
+    2,
+  ) fails SearchTooLarge {}
 }

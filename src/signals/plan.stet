@@ -3,6 +3,7 @@
 part controller, controller_lemmas, changeover_lemmas
 
 import ./changeover
+import ./effort { SearchTooLarge }
 import ./gaps { keeps_intergreens }
 import ./sharing { Budget }
 import ./intersection { Intergreen, Intersection, Mistake, Movement, Seconds, Traffic }
@@ -43,7 +44,7 @@ pub CycleTooLong is Shown {
 // Reserves the minimums, and gives the spare seconds to the most overloaded movements, as far as
 // the maximums allow.
 pub fn draft(site: Intersection) -> Plan
-    fails Mistake | MaximumTooShort | CycleTooShort | CycleTooLong {
+    fails Mistake | MaximumTooShort | CycleTooShort | CycleTooLong | SearchTooLarge {
   claim if succeeds { result.site == site }
   claim (fails Mistake) == not site.is_sound()
 
@@ -68,6 +69,11 @@ pub fn draft(site: Intersection) -> Plan
   // A maximum is only blamed if no cycle at all would work.
   claim if fails MaximumTooShort(_) {
     every starts: [Size], cycle: Int { not is_allowed(site, starts, cycle) }
+  }
+
+  // It only gives up if there's no other reason to refuse, and some movement is green twice.
+  claim if fails SearchTooLarge(_) {
+    (any starts: [Size] { is_allowed(site, starts, site.cycle) }) and runs.has_split_green(site)
   }
 
   site.check()
@@ -112,9 +118,10 @@ fn reserved(site: Intersection, clearances: [Seconds]) -> List<Need> {
 
 // Retimes the same cycle, to give a movement as many of the extra seconds as there's room for.
 internal fn Plan.with_priority(self, movement: Size, extra: Size) -> Plan {
-  claim result.site == @site
-  claim is_safe_change(@site, @stages(), result.stages())
-  claim is_safe_change(@site, result.stages(), @stages())
+  claim if fails { runs.has_split_green(@site) }
+  claim if succeeds { result.site == @site }
+  claim if succeeds { is_safe_change(@site, @stages(), result.stages()) }
+  claim if succeeds { is_safe_change(@site, result.stages(), @stages()) }
 
   minimums = reserved(@site, @clearances)
   limits = maximums.limits_of(@site, @clearances)

@@ -119,6 +119,7 @@ fn compare_with_model(small: Intersection) {
       }
       MaximumTooShort(refusal) => check_blame(small, refusal)
       Mistake(mistake) => fail mistake
+      SearchTooLarge(refusal) => fail refusal
     }
 
     return

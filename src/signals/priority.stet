@@ -1,7 +1,9 @@
 // Works out who would pay for a longer bus green.
 
+import ./effort { SearchTooLarge }
 import ./intersection { PositiveSeconds }
 import ./plan { Plan, is_safe_change }
+import ./runs
 
 // A movement's seconds of green in each cycle, without the extension and with it.
 pub data Change { movement: Size, before: Int, after: Int }
@@ -38,8 +40,11 @@ pub NoSuchBus is Shown {
 // Of the movements that could pay, the least loaded do. Where movements are green more than once a
 // cycle, the bus may gain more than `seconds`, if the exact amount is impossible or would cost
 // more.
-pub fn extend(base: Plan, bus_name: Str, seconds: PositiveSeconds) -> Extension fails NoSuchBus {
-  claim succeeds == base.site.movements.any(each => each is :bus(_) and each.name() == bus_name)
+pub fn extend(base: Plan, bus_name: Str, seconds: PositiveSeconds) -> Extension
+    fails NoSuchBus | SearchTooLarge {
+  claim (fails NoSuchBus)
+    == not base.site.movements.any(each => each is :bus(_) and each.name() == bus_name)
+  claim if fails SearchTooLarge(_) { runs.has_split_green(base.site) }
 
   // It's a Plan for the same intersection, so it keeps the cycle, conflicts, minimums, intergreens
   // and maximums.

@@ -28,6 +28,10 @@ internal fn split(
   limits: [Limit],
   cycle: Size,
 ) -> List<Need>? {
+  claim if fails {
+    any promise in promises { promise.spans.size != 1 }
+  }
+
   if promises.all(promise => promise.spans.size == 1) {
     return promises.map(promise => Need { span: promise.spans[0], seconds: promise.seconds })
   }
@@ -40,8 +44,10 @@ internal fn split(
   // The limits come last, so the search only turns to one when it has a timing that passes it.
   for stage, limit in limits {
     longest = limit else continue
-    weights = List.filled_by(stage_count, at => if at == stage { -1 } else { 0 })
-    rules.push(Inequality { weights, least: -longest })
+    rules.push(Inequality {
+      weights: List.filled_by(stage_count, at => if at == stage { -1 } else { 0 }),
+      least: -longest,
+    })
   }
 
   lengths = try inequalities.solve(rules, stage_count)

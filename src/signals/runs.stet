@@ -24,6 +24,17 @@ internal spec fn is_run(site: Intersection, name: Str, span: Span) -> Bool {
     }
 }
 
+// Some movement turns green at two different stages.
+internal spec fn has_split_green(site: Intersection) -> Bool {
+  any movement in site.movements {
+    any one: Span, other: Span {
+      is_run(site, movement.name(), one)
+        and is_run(site, movement.name(), other)
+        and one.from != other.from
+    }
+  }
+}
+
 // The run that a movement's stage is part of.
 internal spec fn run_through(site: Intersection, name: Str, at: Size) -> Span {
   require at < site.stages.size and site.stages[at].serves(name)

@@ -54,6 +54,14 @@ internal type Budget {
 }
   // However the seconds are shared, they never come out of a minimum, or pass a maximum.
   claim ring.fits(@starts, @minimums, @limits, @cycle)
+  claim every method {
+    if (old self).has_single_spans() { succeeds and @has_single_spans() }
+  }
+
+// Then no promise has to be split, so there's no search to give up on.
+internal spec fn Budget.has_single_spans(self) -> Bool {
+  every account in @accounts { account.promise.spans.size == 1 }
+}
 
 // Reserves the minimums, given any timing that keeps them.
 internal fn Budget.new(
@@ -63,8 +71,9 @@ internal fn Budget.new(
   limits: [Limit],
   starts: [Size],
 ) -> Budget {
-  proved require site.has_clearances(clearances)
+  proved require site.is_sound() and site.has_clearances(clearances)
   proved require ring.fits(starts, minimums, limits, site.cycle)
+  claim result.has_single_spans() or runs.has_split_green(site)
 
   stage_count = site.stages.size
   movement_count = site.movements.size
@@ -146,7 +155,7 @@ fn Budget.offer_second(edit self, at: Size) {
 
 // Finds a timing that keeps every minimum and every promise.
 fn Budget.place_stages(self) -> List<Size>? {
-  claim if result is some(starts) { ring.fits(starts, @minimums, @limits, @cycle) }
+  claim if succeeds and result is some(starts) { ring.fits(starts, @minimums, @limits, @cycle) }
 
   promised = @accounts.map(account => account.promise)
   shares = try promises.split(promised, @minimums, @limits, @cycle)
