@@ -45,6 +45,7 @@ pub CycleTooLong is Shown {
 // the maximums allow.
 pub fn draft(site: Intersection) -> Plan
     fails Mistake | MaximumTooShort | CycleTooShort | CycleTooLong | SearchTooLarge {
+  claim terminates
   claim if succeeds { result.site == site }
   claim (fails Mistake) == not site.is_sound()
 

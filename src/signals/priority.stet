@@ -42,6 +42,7 @@ pub NoSuchBus is Shown {
 // more.
 pub fn extend(base: Plan, bus_name: Str, seconds: PositiveSeconds) -> Extension
     fails NoSuchBus | SearchTooLarge {
+  claim terminates
   claim (fails NoSuchBus)
     == not base.site.movements.any(each => each is :bus(_) and each.name() == bus_name)
   claim if fails SearchTooLarge(_) { runs.has_split_green(base.site) }
