@@ -74,6 +74,8 @@ internal fn needs_after(site: Intersection, clearances: [Seconds], ending: Size)
       }
     }
 
+    decreases if until < ending { ending - until } else { ending + stages.size - until }
+
     assured += 1 + clearances[until]
     until = next_stage(until, stages.size)
     entry = intersection.longest(running, stages[ending], stages[until]) else continue

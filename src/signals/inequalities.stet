@@ -2,7 +2,7 @@
 
 must only panic explicitly
 
-import ./effort { SearchTooLarge }
+import ./effort { Effort, SearchTooLarge }
 
 // Any Int that can be negated.
 internal type Entry = Int where it > Int.min_value()
@@ -12,14 +12,20 @@ type Denominator = Int where it > 0
 internal data Inequality { weights: List<Entry>, least: Entry }
 
 // Returns a value of 0 or more for each unknown, or none if there's no solution.
-internal fn solve(inequalities: [Inequality], unknown_count: Size) -> List<Int>?
+internal fn solve(inequalities: [Inequality], unknown_count: Size, edit left: Effort) -> List<Int>?
     fails SearchTooLarge {
   require every each in inequalities { each.weights.size == unknown_count }
 
   var untried: List<Tableau> = [Tableau.new(inequalities, unknown_count)]
   loop {
+    decreases left.steps
+
     var tableau = try untried.pop()
-    if not tableau.make_feasible() { continue }
+    left.spend(tableau.size())
+
+    // None of those that are waiting is larger than this one.
+    effort.check_room(untried.size + 1, tableau.size())
+    if not tableau.make_feasible(edit left) { continue }
 
     fraction = tableau.steadiest_fraction() else return tableau.solution()
     for branch in fraction.branches(tableau.denominator) {
@@ -50,6 +56,9 @@ fn Tableau.new(inequalities: [Inequality], unknown_count: Size) -> Tableau {
 
   Tableau { columns, rows, denominator: 1 }
 }
+
+// How many numbers it holds, with the rows' values, the columns' variables and the denominator.
+fn Tableau.size(self) -> i128 { i128(@rows.size + 1) * (@columns.size + 1) }
 
 fn Tableau.solution(self) -> List<Int> {
   var values = List.filled(@columns.size, 0)
@@ -96,8 +105,12 @@ fn Row.branches(self, denominator: Denominator) -> [Row; 2] {
 
 // Returns false if not even fractions would do. Always choosing the lowest variable (Bland's rule)
 // keeps it from going in circles.
-fn Tableau.make_feasible(edit self) -> Bool {
+fn Tableau.make_feasible(edit self, edit left: Effort) -> Bool {
+  claim left.steps <= old left.steps
+
   loop {
+    decreases left.steps
+
     row = @rows.find_min_by(each => (each.value >= 0, each.variable)) else return true
     if @rows[row].value >= 0 { return true }
 
@@ -106,14 +119,17 @@ fn Tableau.make_feasible(edit self) -> Bool {
         .filter(at => @rows[row].weights[at] > 0)
         .min_by(at => @columns[at])
       else return false
-    @pivot(row, column)
+    @pivot(row, column, edit left)
   }
 }
 
 // Exchanges a row's variable with a column's.
-fn Tableau.pivot(edit self, row: Size, column: Size) {
+fn Tableau.pivot(edit self, row: Size, column: Size, edit left: Effort) {
   proved require row < @rows.size and column < @columns.size and @rows[row].weights[column] > 0
+  claim left.steps <= old left.steps
+  claim if succeeds { left.steps < old left.steps }
 
+  left.spend(@rows.size)
   chosen = copy @rows[row]
   pivot = chosen.weights[column]
   denominator = replace(edit @denominator, pivot)
@@ -123,6 +139,7 @@ fn Tableau.pivot(edit self, row: Size, column: Size) {
     factor = other.weights[column]
     if factor == 0 and pivot == denominator { continue }
 
+    left.spend(chosen.weights.size)
     for at in 0..chosen.weights.size {
       other.weights[at] =
         quotient(i128(other.weights[at]) * pivot - i128(factor) * chosen.weights[at], denominator)

@@ -1,7 +1,12 @@
+fn solution(inequalities: [Inequality], unknown_count: Size) -> List<Int>? {
+  var left = Effort { steps: effort.step_limit }
+  solve(inequalities, unknown_count, edit left)
+}
+
 test "a solution in fractions isn't enough" {
   at_least_half = Inequality { weights: [2], least: 1 }
-  expect solve([at_least_half], 1) == [1]
-  expect solve([at_least_half, Inequality { weights: [-2], least: -1 }], 1) is none
+  expect solution([at_least_half], 1) == [1]
+  expect solution([at_least_half, Inequality { weights: [-2], least: -1 }], 1) is none
 }
 
 type Small = Int where -5 <= it <= 5
@@ -28,7 +33,7 @@ fn compare_with_trying(inequalities: [Inequality]) {
     Inequality { weights: [0, 0, 1], least: 1 },
     Inequality { weights: [0, 0, -1], least: -3 },
   ]
-  match solve(inequalities + bounds, 3) {
+  match solution(inequalities + bounds, 3) {
     some(found) => expect solutions.has(found)
     none => expect solutions.is_empty()
   }
@@ -47,7 +52,7 @@ test "with large weights, it's exact or else it gives up" (rows: [(i32, i32, i32
 
 test "it gives up on a number that doesn't fit in 64 bits" {
   large = Entry(1 << 40)
-  expect solve(
+  expect solution(
     [Inequality { weights: [large, 0], least: 1 }, Inequality { weights: [0, large], least: 1 }],
     2,
   ) fails SearchTooLarge {}

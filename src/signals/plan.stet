@@ -3,7 +3,7 @@
 part controller, controller_lemmas, changeover_lemmas
 
 import ./changeover
-import ./effort { SearchTooLarge }
+import ./effort { SearchTooLarge, step_limit }
 import ./gaps { keeps_intergreens }
 import ./sharing { Budget }
 import ./intersection { Intergreen, Intersection, Mistake, Movement, Seconds, Traffic }
@@ -42,8 +42,8 @@ pub CycleTooLong is Shown {
 }
 
 // Reserves the minimums, and gives the spare seconds to the most overloaded movements, as far as
-// the maximums allow.
-pub fn draft(site: Intersection) -> Plan
+// the maximums allow. If that takes a search, it gives up after `max_steps`.
+pub fn draft(site: Intersection, max_steps: Size = step_limit) -> Plan
     fails Mistake | MaximumTooShort | CycleTooShort | CycleTooLong | SearchTooLarge {
   claim terminates
   claim if succeeds { result.site == site }
@@ -90,7 +90,7 @@ pub fn draft(site: Intersection) -> Plan
     fail CycleTooShort { cycle: site.cycle, required: ring.shortest_cycle(minimums, limits, ample) }
   }
 
-  var budget = Budget(site, clearances, minimums, limits, starts)
+  var budget = Budget(site, clearances, minimums, limits, starts, max_steps)
   budget.share_out()
   Plan { site, clearances, starts: budget.starts }
 }
@@ -118,7 +118,7 @@ fn reserved(site: Intersection, clearances: [Seconds]) -> List<Need> {
 }
 
 // Retimes the same cycle, to give a movement as many of the extra seconds as there's room for.
-internal fn Plan.with_priority(self, movement: Size, extra: Size) -> Plan {
+internal fn Plan.with_priority(self, movement: Size, extra: Size, max_steps: Size) -> Plan {
   claim if fails { runs.has_split_green(@site) }
   claim if succeeds { result.site == @site }
   claim if succeeds { is_safe_change(@site, @stages(), result.stages()) }
@@ -127,7 +127,7 @@ internal fn Plan.with_priority(self, movement: Size, extra: Size) -> Plan {
   minimums = reserved(@site, @clearances)
   limits = maximums.limits_of(@site, @clearances)
   needs = changeover.with_changes(minimums, @starts, @site.cycle)
-  var budget = Budget(@site, @clearances, needs, limits, @starts)
+  var budget = Budget(@site, @clearances, needs, limits, @starts, max_steps)
   budget.give_priority(movement, extra)
   extended = Plan { site: @site, clearances: @clearances, starts: budget.starts }
   proof change_is_safe(minimums, self, extended)

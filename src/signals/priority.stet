@@ -1,6 +1,6 @@
 // Works out who would pay for a longer bus green.
 
-import ./effort { SearchTooLarge }
+import ./effort { SearchTooLarge, step_limit }
 import ./intersection { PositiveSeconds }
 import ./plan { Plan, is_safe_change }
 import ./runs
@@ -39,9 +39,13 @@ pub NoSuchBus is Shown {
 // Lengthens a bus's green within the same cycle, by `seconds` or by as much as there's room for.
 // Of the movements that could pay, the least loaded do. Where movements are green more than once a
 // cycle, the bus may gain more than `seconds`, if the exact amount is impossible or would cost
-// more.
-pub fn extend(base: Plan, bus_name: Str, seconds: PositiveSeconds) -> Extension
-    fails NoSuchBus | SearchTooLarge {
+// more. Those also take a search, which gives up after `max_steps`.
+pub fn extend(
+  base: Plan,
+  bus_name: Str,
+  seconds: PositiveSeconds,
+  max_steps: Size = step_limit,
+) -> Extension fails NoSuchBus | SearchTooLarge {
   claim terminates
   claim (fails NoSuchBus)
     == not base.site.movements.any(each => each is :bus(_) and each.name() == bus_name)
@@ -104,7 +108,7 @@ pub fn extend(base: Plan, bus_name: Str, seconds: PositiveSeconds) -> Extension
 
   bus = base.site.movements.find_where(each => each is :bus(_) and each.name() == bus_name)
     else fail NoSuchBus { name: bus_name }
-  plan = base.with_priority(bus, seconds)
+  plan = base.with_priority(bus, seconds, max_steps)
   changes = List.filled_by(base.site.movements.size, movement => Change {
     movement,
     before: base.total_green(movement),

@@ -1,5 +1,6 @@
 // Decides how a movement's green is split, if it has more than one run in a cycle.
 
+import ./effort { Effort }
 import ./inequalities { Inequality }
 import ./ring { Limit, Need, Span }
 
@@ -27,6 +28,7 @@ internal fn split(
   minimums: [Need],
   limits: [Limit],
   cycle: Size,
+  edit left: Effort,
 ) -> List<Need>? {
   claim if fails {
     any promise in promises { promise.spans.size != 1 }
@@ -37,6 +39,7 @@ internal fn split(
   }
 
   stage_count = limits.size
+  effort.check_room(minimums.size + promises.size, stage_count)
   all = minimums.map(need => Promise { spans: [need.span], seconds: need.seconds }) + promises
   var rules = all.map(promise => promise.on_lengths(stage_count))
   rules.push(Inequality { weights: List.filled(stage_count, -1), least: -cycle })
@@ -50,7 +53,7 @@ internal fn split(
     })
   }
 
-  lengths = try inequalities.solve(rules, stage_count)
+  lengths = try inequalities.solve(rules, stage_count, edit left)
 
   // The stages may not fill the cycle. Any that has room can take the rest, as that breaks no need.
   starts = List<Size>.filled_by(stage_count, stage => lengths[..stage].sum())

@@ -4,6 +4,7 @@
 // a promise calls for it, so a movement that spans several ends up with its seconds in whichever of
 // them the others can use too.
 
+import ./effort { Effort }
 import ./intersection { Intersection, Movement, Seconds }
 import ./promises { Promise }
 import ./ring { Limit, Need }
@@ -35,6 +36,11 @@ fn stage_account(site: Intersection, stage: Size, clearance: Seconds) -> Account
   Account { promise, ceiling: site.cycle }
 }
 
+// The seconds that are still to be offered.
+spec fn unoffered(accounts: [Account]) -> Int {
+  accounts.sum(account => max(account.ceiling - account.promise.seconds, 0))
+}
+
 fn Account.can_grow(self) -> Bool { @promise.seconds < @ceiling }
 
 // A load is count / (capacity * green), times the cycle. Cross-multiplying keeps that exact.
@@ -51,6 +57,7 @@ internal type Budget {
   internal readonly starts: List<Size>,   // a timing that keeps every promise so far
   movement_count: Size,
   accounts: List<Account>,  // one for each movement, then for each stage, and then for a bus's red
+  effort_left: Effort,
 }
   // However the seconds are shared, they never come out of a minimum, or pass a maximum.
   claim ring.fits(@starts, @minimums, @limits, @cycle)
@@ -70,6 +77,7 @@ internal fn Budget.new(
   minimums: [Need],
   limits: [Limit],
   starts: [Size],
+  max_steps: Size,
 ) -> Budget {
   proved require site.is_sound() and site.has_clearances(clearances)
   proved require ring.fits(starts, minimums, limits, site.cycle)
@@ -79,7 +87,8 @@ internal fn Budget.new(
   movement_count = site.movements.size
   accounts = site.movements.map(movement => movement_account(site, clearances, movement))
     + List.filled_by(stage_count, stage => stage_account(site, stage, clearances[stage]))
-  Budget { cycle: site.cycle, minimums, limits, starts, movement_count, accounts }
+  effort_left = Effort { steps: max_steps }
+  Budget { cycle: site.cycle, minimums, limits, starts, movement_count, accounts, effort_left }
 }
 
 // Shares out the cycle again, serving one movement before all others, with up to `extra` seconds
@@ -90,7 +99,11 @@ internal fn Budget.give_priority(edit self, movement: Size, extra: Size) {
   edit favored = @accounts[movement]
   favored.promise.seconds = favored.ceiling
   favored.ceiling += extra
-  while @accounts[movement].can_grow() { @offer_second(movement) }
+  while @accounts[movement].can_grow() {
+    decreases unoffered(@accounts)
+
+    @offer_second(movement)
+  }
 
   // At first the rest may only keep what they have, so that none pays for anything but this.
   @share_among_movements()
@@ -115,17 +128,29 @@ fn Budget.hold_to_promise(edit self, movement: Size) {
 
   at = @accounts.size
   @accounts.push(Account { promise: red, ceiling: red.seconds + surplus })
-  while @accounts[at].can_grow() { @offer_second(at) }
+  while @accounts[at].can_grow() {
+    decreases unoffered(@accounts)
+
+    @offer_second(at)
+  }
 }
 
 // The stages bid last, to even out any seconds whose place makes no difference to a movement.
 internal fn Budget.share_out(edit self) {
   @share_among_movements()
-  while neediest(@accounts) is some(stage) { @offer_second(stage) }
+  while neediest(@accounts) is some(stage) {
+    decreases unoffered(@accounts)
+
+    @offer_second(stage)
+  }
 }
 
 fn Budget.share_among_movements(edit self) {
-  while neediest(@accounts[..@movement_count]) is some(movement) { @offer_second(movement) }
+  while neediest(@accounts[..@movement_count]) is some(movement) {
+    decreases unoffered(@accounts)
+
+    @offer_second(movement)
+  }
 }
 
 fn neediest(accounts: [Account]) -> Size? {
@@ -141,6 +166,9 @@ fn neediest(accounts: [Account]) -> Size? {
 
 // If there's no room for the second, there never will be, since promises only grow.
 fn Budget.offer_second(edit self, at: Size) {
+  proved require at < @accounts.size and @accounts[at].can_grow()
+  claim unoffered(@accounts) < unoffered(old @accounts)
+
   @accounts[at].promise.seconds += 1
   if @accounts[at].promise.green(@starts, @cycle) >= @accounts[at].promise.seconds { return }
 
@@ -154,10 +182,10 @@ fn Budget.offer_second(edit self, at: Size) {
 }
 
 // Finds a timing that keeps every minimum and every promise.
-fn Budget.place_stages(self) -> List<Size>? {
+fn Budget.place_stages(edit self) -> List<Size>? {
   claim if succeeds and result is some(starts) { ring.fits(starts, @minimums, @limits, @cycle) }
 
   promised = @accounts.map(account => account.promise)
-  shares = try promises.split(promised, @minimums, @limits, @cycle)
+  shares = try promises.split(promised, @minimums, @limits, @cycle, edit @effort_left)
   ring.place(ring.with_limits(@minimums, @limits, @cycle) + shares, @limits.size, @cycle)
 }
