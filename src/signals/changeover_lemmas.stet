@@ -143,7 +143,6 @@ proof fn intergreen_is_kept(before: Plan, after: Plan, at: Size, second: Int, la
     stages_are_in_order(before)
     stages_are_in_order(after)
     prove is_kept_until(before, after, after.stage_at(later))
-    prove before.has_no_gap_under(entry, entry.seconds)
     prove after.has_no_gap_under(entry, entry.seconds)
   }
 }
