@@ -1,15 +1,7 @@
 # Notes
 
 ## Open questions
-The ticket for maximums doesn't say what happens when they can't be kept. No plan may break a
-maximum, a minimum, an intergreen or the cycle, so each of these is refused. Is that what's wanted?
-- **A maximum leaves a minimum or an intergreen too little time, whatever the cycle.** It's bad input
-  (exit code 2), as a clearance that's too short is. There's no required cycle to give.
-- **Every stage has a maximum, and with the clearances they don't fill the cycle.** The refusal (exit
-  code 1) gives the longest cycle that works. No clearance grows, and no all-red time is added.
-- **The minimums fit in this cycle only by passing a maximum, but would fit in a longer one.** It's
-  refused for lack of time (exit code 1), in the usual words. So rule 4 counts the maximums, or it
-  would ask for a cycle that's then refused.
+None.
 
 ## Rules that must always hold
 1. Greens and clearances, given or worked out, add up to the cycle, in whole seconds. A clearance
@@ -27,11 +19,14 @@ maximum, a minimum, an intergreen or the cycle, so each of these is refused. Is 
 8. No stage gets more green than its maximum. Bus priority never changes that.
 9. A maximum that the timings would stay within anyway changes none of them, and a stage without one
    has no limit.
+10. Every run ends in the exact answer or a refusal that says why, and never in a crash or a guess.
+    The same input always ends in the same way.
+11. An intersection whose movements are each green once a cycle is never given up on.
 
 ## Other rules
 - The clearance after a crossing's green doesn't count toward its minimum.
 - A pair that's in neither list is compatible.
-- A clearance of 0 is allowed where no intergreen rules it out.
+- A clearance of 0 is allowed where no intergreen rules it out, and draws no warning.
 - A clearance that's too short is refused with the longest intergreen across it, and of equals, the
   one that's listed first.
 - An intergreen of 0 s still makes its pair conflict, and counts as giving that direction.
@@ -40,7 +35,8 @@ maximum, a minimum, an intergreen or the cycle, so each of these is refused. Is 
   intergreens.
 - Maximums that are too short are refused with the minimum or intergreen that lacks the most seconds.
   That comes after any other mistake, and before any complaint about the cycle.
-- Seconds that maximums keep from every movement go to an all-red stage, if one has room.
+- Seconds that maximums keep from every movement go to an all-red stage, if one has room. A long
+  all-red draws no warning.
 - Every stage gets at least 1 second of green. A stage with no movements is all red.
 - A movement that's in every stage is never stopped. The cycle still has to cover its minimum.
 - The required cycle is given even if it's over an hour, which is the longest that can be set.
