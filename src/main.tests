@@ -1,29 +1,52 @@
 import server/scenarios { CommandResult, run_command }
 
-const example: [u8] = embed "../examples/high-street.json"
-const example_report: [u8] = embed "../examples/high-street.txt"
 const examples = embed "../examples/"
 
-fn with_tool(scene: fn()) {
-  scenarios.run(main, autostart: false, files: [("site.json", example.utf8_lossy())], scene)
+fn example(name: Str) -> Text {
+  (_, bytes) = examples.first_where(file => file.0 == name) else panic("the example exists")
+  bytes.utf8_lossy()
 }
 
-test "the example prints its timings and who pays for the bus" with scenarios {
+// Sets up the command, with one of the examples on its disk as site.json.
+fn with_tool(scene: fn(), site: Str = "high-street.json") {
+  scenarios.run(main, autostart: false, files: [("site.json", example(site))], scene)
+}
+
+test "each example prints its report, from a file or from standard input" with scenarios {
+  (name, options) = each(
+    ("high-street", ""),
+    ("two-stages", ""),
+    ("early-cut-off", ""),
+    ("stages-between", ""),
+    ("wrapping-crossing", ""),
+    ("busy-road", ""),
+    ("bus-gate", ""),
+    ("late-turn", ""),
+    ("bus-in-two-stages", " --extend 8"),
+  )
+  printed = CommandResult { stdout: example("{name}.txt") }
+  with_tool(site: "{name}.json", () => {
+    expect run_command("site.json{options}") == printed
+    expect run_command("-{options}", input: example("{name}.json")) == printed
+  })
+}
+
+test "an extension that's too long is granted as far as there's room" with scenarios {
   with_tool(() => {
-    expect run_command("site.json") == CommandResult { stdout: example_report.utf8_lossy() }
     expect run_command("site.json --extend 40").stdout
       .contains("by 40 s: there is only room for 22 s\n")
   })
 }
 
 test "each bus is extended on its own, from the same plan" with scenarios {
-  input = example.utf8_lossy().replace(`"High turn", "type": "car"`, `"High turn", "type": "bus"`)
+  input =
+    example("high-street.json").replace(`"High turn", "type": "car"`, `"High turn", "type": "bus"`)
   with_tool(() => {
     sections =
       run_command("-", input: input).stdout.split_text("\nExtending ").map(part => "{part}")
     expect sections.size == 3
     expect sections[1].starts_with("High turn by 10 s\n")
-    expect example_report.utf8_lossy().ends_with("\nExtending {sections[2]}")
+    expect example("high-street.txt").ends_with("\nExtending {sections[2]}")
   })
 }
 
@@ -39,7 +62,7 @@ test "a short cycle is refused, and the required one works" with scenarios {
 }
 
 test "a green that wraps is shown ending in the next cycle" with scenarios {
-  input = example.utf8_lossy().replace(
+  input = example("high-street.json").replace(
     `"Across High"], "clearance": 6}`,
     `"Across High"], "clearance": 6}, {"name": "Early", "movements": ["High east"], "clearance": 0}`,
   )
@@ -50,7 +73,7 @@ test "a green that wraps is shown ending in the next cycle" with scenarios {
 }
 
 fn expect_complaint(original: Str, changed: Str, message: Str) {
-  outcome = run_command("-", input: example.utf8_lossy().replace(original, changed))
+  outcome = run_command("-", input: example("high-street.json").replace(original, changed))
   expect outcome.exit_code == 2 and outcome.stdout == ""
   expect outcome.stderr.contains(message)
 }
@@ -111,37 +134,15 @@ test "bad input is explained, and prints no plan" with scenarios {
   })
 }
 
-fn example_file(name: Str) -> Text {
-  (_, bytes) = examples.first_where(file => file.0 == name) else panic("the example exists")
-  bytes.utf8_lossy()
-}
-
-test "the examples with intergreens print their reports" with scenarios {
-  with_tool(() => {
-    for name in ["two-stages", "early-cut-off", "stages-between"] {
-      expect run_command("-", input: example_file("{name}.json"))
-        == CommandResult { stdout: example_file("{name}.txt") }
-    }
-  })
-}
-
-test "an extension leaves a crossing that wraps its time on the way back to the plan"
-    with scenarios {
-  with_tool(() => {
-    expect run_command("-", input: example_file("wrapping-crossing.json"))
-      == CommandResult { stdout: example_file("wrapping-crossing.txt") }
-  })
-}
-
 test "an empty table of intergreens changes nothing" with scenarios {
-  input = example.utf8_lossy().replace(`"stages"`, `"intergreens": [], "stages"`)
+  input = example("high-street.json").replace(`"stages"`, `"intergreens": [], "stages"`)
   with_tool(() => {
-    expect run_command("-", input: input) == CommandResult { stdout: example_report.utf8_lossy() }
+    expect run_command("-", input: input) == CommandResult { stdout: example("high-street.txt") }
   })
 }
 
 test "a cycle that's too short for an intergreen is refused" with scenarios {
-  input = example_file("early-cut-off.json")
+  input = example("early-cut-off.json")
   with_tool(() => {
     expect run_command("- --cycle 41", input: input) == CommandResult {
       exit_code: 1,
@@ -153,7 +154,7 @@ test "a cycle that's too short for an intergreen is refused" with scenarios {
 }
 
 fn expect_mistake(original: Str, changed: Str, message: Str) {
-  expect run_command("-", input: example_file("two-stages.json").replace(original, changed))
+  expect run_command("-", input: example("two-stages.json").replace(original, changed))
     == CommandResult { exit_code: 2, stderr: "greens: {message}\n" }
 }
 
@@ -229,7 +230,7 @@ test "a maximum is whole seconds, from 1 to an hour" with scenarios {
     ("true", "must be a whole number"),
     ("null", "is null"),
   )
-  input = with_maximums(example_file("two-stages.json"), [("A", maximum)])
+  input = with_maximums(example("two-stages.json"), [("A", maximum)])
   with_tool(() => {
     expect run_command("-", input: input)
       == CommandResult { exit_code: 2, stderr: "greens: \"stages[0].maximum\": {message}\n" }
@@ -237,7 +238,7 @@ test "a maximum is whole seconds, from 1 to an hour" with scenarios {
 }
 
 fn expect_refusal(maximums: [(Str, Str)], exit_code: u8, message: Str) {
-  expect run_command("-", input: with_maximums(example_file("early-cut-off.json"), maximums))
+  expect run_command("-", input: with_maximums(example("early-cut-off.json"), maximums))
     == CommandResult { exit_code, stderr: "greens: {message}\n" }
 }
 
@@ -262,22 +263,8 @@ test "maximums that can't be kept are refused in words" with scenarios {
   })
 }
 
-test "the examples with maximums print their reports" with scenarios {
-  (name, arguments) = each(
-    ("busy-road", "-"),
-    ("bus-gate", "-"),
-    ("late-turn", "-"),
-    ("bus-in-two-stages", "- --extend 8"),
-  )
-  with_tool(() => {
-    expect run_command(arguments, input: example_file("{name}.json"))
-      == CommandResult { stdout: example_file("{name}.txt") }
-  })
-}
-
 test "a maximum that isn't reached leaves no mark" with scenarios {
-  input =
-    example_file("busy-road.json").replace(`"maximum": 50`, `"maximum": ` + each("61", "3600"))
+  input = example("busy-road.json").replace(`"maximum": 50`, `"maximum": ` + each("61", "3600"))
   printed = """
     Cycle 90 s: 80 s of green and 10 s of clearance
 
@@ -296,7 +283,7 @@ test "a maximum that isn't reached leaves no mark" with scenarios {
 }
 
 test "a bus whose stage is already at its maximum has no room" with scenarios {
-  input = with_maximums(example_file("early-cut-off.json"), [("A", "50")])
+  input = with_maximums(example("early-cut-off.json"), [("A", "50")])
   printed = """
     Cycle 100 s: 90 s of green and 10 s of clearance
 
