@@ -7,9 +7,40 @@ fn example(name: Str) -> Text {
   bytes.utf8_lossy()
 }
 
+// An example, with some of its text replaced.
+fn edited(name: Str, original: Str, changed: Str) -> Text {
+  example(name).replace(original, changed)
+}
+
+// An example, with a maximum added to each of the named stages.
+fn with_maximums(name: Str, maximums: [(Str, Str)]) -> Text {
+  var input = example(name)
+  for (stage, maximum) in maximums {
+    input = input.replace("\"name\": \"{stage}\"", "\"name\": \"{stage}\", \"maximum\": {maximum}")
+  }
+
+  input
+}
+
 // Sets up the command, with one of the examples on its disk as site.json.
 fn with_tool(scene: fn(), site: Str = "high-street.json") {
   scenarios.run(main, autostart: false, files: [("site.json", example(site))], scene)
+}
+
+fn expect_bad_cycle(input: Str, message: Str) {
+  expect run_command("-", input: input)
+    == CommandResult { exit_code: 1, stderr: "greens: {message}\n" }
+}
+
+fn expect_bad_input(input: Str, message: Str) {
+  expect run_command("-", input: input)
+    == CommandResult { exit_code: 2, stderr: "greens: {message}\n" }
+}
+
+fn expect_bad_input_mentioning(input: Str, words: Str) {
+  outcome = run_command("-", input: input)
+  expect outcome.exit_code == 2 and outcome.stdout == ""
+  expect outcome.stderr.contains(words)
 }
 
 test "each example prints its report, from a file or from standard input" with scenarios {
@@ -39,8 +70,7 @@ test "an extension that's too long is granted as far as there's room" with scena
 }
 
 test "each bus is extended on its own, from the same plan" with scenarios {
-  input =
-    example("high-street.json").replace(`"High turn", "type": "car"`, `"High turn", "type": "bus"`)
+  input = edited("high-street.json", `"High turn", "type": "car"`, `"High turn", "type": "bus"`)
   with_tool(() => {
     sections =
       run_command("-", input: input).stdout.split_text("\nExtending ").map(part => "{part}")
@@ -62,7 +92,8 @@ test "a short cycle is refused, and the required one works" with scenarios {
 }
 
 test "a green that wraps is shown ending in the next cycle" with scenarios {
-  input = example("high-street.json").replace(
+  input = edited(
+    "high-street.json",
     `"Across High"], "clearance": 6}`,
     `"Across High"], "clearance": 6}, {"name": "Early", "movements": ["High east"], "clearance": 0}`,
   )
@@ -72,70 +103,59 @@ test "a green that wraps is shown ending in the next cycle" with scenarios {
   })
 }
 
-fn expect_complaint(original: Str, changed: Str, message: Str) {
-  outcome = run_command("-", input: example("high-street.json").replace(original, changed))
-  expect outcome.exit_code == 2 and outcome.stdout == ""
-  expect outcome.stderr.contains(message)
-}
-
 test "each mistake is told in words" with scenarios {
-  with_tool(() => {
-    expect_complaint(
-      `"name": "High west"`,
-      `"name": "High east"`,
-      `two movements are named "High east"`,
-    )
-    expect_complaint(`"name": "Turn"`, `"name": "Bus"`, `two stages are named "Bus"`)
-    expect_complaint(
+  (original, changed, words) = each(
+    (`"name": "High west"`, `"name": "High east"`, `two movements are named "High east"`),
+    (`"name": "Turn"`, `"name": "Bus"`, `two stages are named "Bus"`),
+    (
       `["High turn", "High west"]`,
       `["High turn", "high west"]`,
       `there is no movement named "high west"`,
-    )
-    expect_complaint(`["Bus gate"]`, `[]`, `"Bus gate" isn't in any stage`)
-    expect_complaint(
+    ),
+    (`["Bus gate"]`, `[]`, `"Bus gate" isn't in any stage`),
+    (
       `["High turn", "High west"]`,
       `["High turn", "High turn"]`,
       `"High turn" is said to conflict with itself`,
-    )
-    expect run_command("-", input: `{"cycle": 90, "movements": [], "conflicts": [], "stages": []}`)
-      == CommandResult { exit_code: 2, stderr: "greens: there are no stages\n" }
-  })
+    ),
+    (`["Bus gate"]`, `["Bus gate", "High east"]`, `"High east" and "Bus gate" conflict`),
+  )
+  with_tool(() => expect_bad_input_mentioning(edited("high-street.json", original, changed), words))
 }
 
-// If any of these were read leniently, a conflict or part of a crossing would be dropped.
+// If the first four were read leniently, a conflict or part of a crossing would be dropped.
 test "input that can't be taken as it's written is refused" with scenarios {
-  with_tool(() => {
-    expect_complaint(`"stages"`, `"conflicts": [], "stages"`, "appears twice")
-    expect_complaint(
+  (original, changed, words) = each(
+    (`"stages"`, `"conflicts": [], "stages"`, "appears twice"),
+    (
       `["High turn", "High west"]`,
       `["High turn", "High west", "High east"]`,
       "wrong number of items",
-    )
-    expect_complaint("15.5", "15.601", "at most 2 digits after the point")
-    expect_complaint(`"length": 9`, `"length": 9, "minimum": 30`, "isn't allowed here")
-  })
+    ),
+    ("15.5", "15.601", "at most 2 digits after the point"),
+    (`"length": 9`, `"length": 9, "minimum": 30`, "isn't allowed here"),
+    ("15.5", "-1", `"movements[5].length": must be 0.01 to 1000`),
+    (`"clearance": 4`, `"clearance": 4.5`, "must be a whole number"),
+    (`"length": 9`, `"length": 9, "walking_sped": 1`, "isn't allowed here"),
+    ("1700", "0", "lane_capacity"),
+  )
+  with_tool(() => expect_bad_input_mentioning(edited("high-street.json", original, changed), words))
 }
 
-test "bad input is explained, and prints no plan" with scenarios {
+test "there's no plan without stages, a list of conflicts, a file and a cycle" with scenarios {
   with_tool(() => {
-    expect_complaint(
-      `["Bus gate"]`,
-      `["Bus gate", "High east"]`,
-      `"High east" and "Bus gate" conflict`,
+    expect_bad_input(
+      `{"cycle": 90, "movements": [], "conflicts": [], "stages": []}`,
+      "there are no stages",
     )
-    expect_complaint("15.5", "-1", `"movements[5].length": must be 0.01 to 1000`)
-    expect_complaint(`"clearance": 4`, `"clearance": 4.5`, "must be a whole number")
-    expect_complaint(`"length": 9`, `"length": 9, "walking_sped": 1`, "isn't allowed here")
-    expect_complaint("1700", "0", "lane_capacity")
-    expect run_command("-", input: `{"cycle": 90, "movements": [], "stages": []}`).stderr
-      .contains("conflicts")
+    expect_bad_input_mentioning(`{"cycle": 90, "movements": [], "stages": []}`, "conflicts")
     expect run_command("missing.json").exit_code == 2
     expect run_command("site.json --cycle 0").exit_code == 2
   })
 }
 
 test "an empty table of intergreens changes nothing" with scenarios {
-  input = example("high-street.json").replace(`"stages"`, `"intergreens": [], "stages"`)
+  input = edited("high-street.json", `"stages"`, `"intergreens": [], "stages"`)
   with_tool(() => {
     expect run_command("-", input: input) == CommandResult { stdout: example("high-street.txt") }
   })
@@ -153,11 +173,6 @@ test "a cycle that's too short for an intergreen is refused" with scenarios {
   })
 }
 
-fn expect_mistake(original: Str, changed: Str, message: Str) {
-  expect run_command("-", input: example("two-stages.json").replace(original, changed))
-    == CommandResult { exit_code: 2, stderr: "greens: {message}\n" }
-}
-
 test "each mistake in a table of intergreens is told in words" with scenarios {
   (entry, message) = each(
     (`{"from": "Main", "to": "Wlak", "seconds": 5}`, `there is no movement named "Wlak"`),
@@ -171,22 +186,24 @@ test "each mistake in a table of intergreens is told in words" with scenarios {
       `"Side" and "Walk" conflict, but both run in stage "B"`,
     ),
   )
-  with_tool(() => expect_mistake(`"seconds": 4}`, `"seconds": 4}, ` + entry, message))
+  input = edited("two-stages.json", `"seconds": 4}`, `"seconds": 4}, ` + entry)
+  with_tool(() => expect_bad_input(input, message))
 }
 
 test "each mistake in a clearance is told in words" with scenarios {
   with_tool(() => {
-    expect_mistake(
-      `["Main"]`,
-      `["Main"], "clearance": 6`,
+    expect_bad_input(
+      edited("two-stages.json", `["Main"]`, `["Main"], "clearance": 6`),
       `stage "A" needs a clearance of 7 s, for the intergreen from "Main" to "Walk"`,
     )
-    expect_mistake(
-      ",\n    " + `{"from": "Walk", "to": "Main", "seconds": 4}`,
-      "",
+    expect_bad_input(
+      edited("two-stages.json", ",\n    " + `{"from": "Walk", "to": "Main", "seconds": 4}`, ""),
       `a clearance is left out, but there is no intergreen from "Walk" to "Main"`,
     )
-    expect_complaint(`, "clearance": 6`, "", `stage "Mill Lane" has no clearance`)
+    expect_bad_input_mentioning(
+      edited("high-street.json", `, "clearance": 6`, ""),
+      `stage "Mill Lane" has no clearance`,
+    )
   })
 }
 
@@ -194,30 +211,25 @@ test "an intergreen is whole seconds up to an hour, and a null isn't taken as le
     with scenarios {
   with_tool(() => {
     for seconds in ["-1", "3601"] {
-      expect_mistake(
-        `"seconds": 5`,
-        `"seconds": ` + seconds,
+      expect_bad_input(
+        edited("two-stages.json", `"seconds": 5`, `"seconds": ` + seconds),
         `"intergreens[0].seconds": must be 0 to 3600`,
       )
     }
 
-    expect_mistake(
-      `"seconds": 5`,
-      `"seconds": 4.5`,
+    expect_bad_input(
+      edited("two-stages.json", `"seconds": 5`, `"seconds": 4.5`),
       `"intergreens[0].seconds": must be a whole number`,
     )
-    expect_mistake(`["Main"]`, `["Main"], "clearance": null`, `"stages[0].clearance": is null`)
-    expect_complaint(`"stages"`, `"intergreens": null, "stages"`, "intergreens")
+    expect_bad_input(
+      edited("two-stages.json", `["Main"]`, `["Main"], "clearance": null`),
+      `"stages[0].clearance": is null`,
+    )
+    expect_bad_input_mentioning(
+      edited("high-street.json", `"stages"`, `"intergreens": null, "stages"`),
+      "intergreens",
+    )
   })
-}
-
-// Adds a maximum to each of the named stages.
-fn with_maximums(take input: Text, maximums: [(Str, Str)]) -> Text {
-  for (stage, maximum) in maximums {
-    input = input.replace("\"name\": \"{stage}\"", "\"name\": \"{stage}\", \"maximum\": {maximum}")
-  }
-
-  input
 }
 
 test "a maximum is whole seconds, from 1 to an hour" with scenarios {
@@ -230,41 +242,30 @@ test "a maximum is whole seconds, from 1 to an hour" with scenarios {
     ("true", "must be a whole number"),
     ("null", "is null"),
   )
-  input = with_maximums(example("two-stages.json"), [("A", maximum)])
-  with_tool(() => {
-    expect run_command("-", input: input)
-      == CommandResult { exit_code: 2, stderr: "greens: \"stages[0].maximum\": {message}\n" }
-  })
-}
-
-fn expect_refusal(maximums: [(Str, Str)], exit_code: u8, message: Str) {
-  expect run_command("-", input: with_maximums(example("early-cut-off.json"), maximums))
-    == CommandResult { exit_code, stderr: "greens: {message}\n" }
+  input = with_maximums("two-stages.json", [("A", maximum)])
+  with_tool(() => expect_bad_input(input, "\"stages[0].maximum\": {message}"))
 }
 
 test "maximums that can't be kept are refused in words" with scenarios {
   with_tool(() => {
-    expect_refusal(
-      [("B", "10")],
-      2,
+    expect_bad_input(
+      with_maximums("early-cut-off.json", [("B", "10")]),
       `"Walk" needs 17 s of green, but the maximum of stage "B" allows only 10 s`,
     )
-    expect_refusal(
-      [("C", "7")],
-      2,
+    expect_bad_input(
+      with_maximums("early-cut-off.json", [("C", "7")]),
       `the intergreen from "Walk" to "Main" needs 12 s, `
         + `but the maximum of stage "C" allows only 11 s`,
     )
-    expect_refusal(
-      [("A", "40"), ("B", "20"), ("C", "10")],
-      1,
+    expect_bad_cycle(
+      with_maximums("early-cut-off.json", [("A", "40"), ("B", "20"), ("C", "10")]),
       "the maximums don't fill 90 s: they allow a cycle of at most 80 s",
     )
   })
 }
 
 test "a maximum that isn't reached leaves no mark" with scenarios {
-  input = example("busy-road.json").replace(`"maximum": 50`, `"maximum": ` + each("61", "3600"))
+  input = edited("busy-road.json", `"maximum": 50`, `"maximum": ` + each("61", "3600"))
   printed = """
     Cycle 90 s: 80 s of green and 10 s of clearance
 
@@ -283,7 +284,7 @@ test "a maximum that isn't reached leaves no mark" with scenarios {
 }
 
 test "a bus whose stage is already at its maximum has no room" with scenarios {
-  input = with_maximums(example("early-cut-off.json"), [("A", "50")])
+  input = with_maximums("early-cut-off.json", [("A", "50")])
   printed = """
     Cycle 100 s: 90 s of green and 10 s of clearance
 
