@@ -54,6 +54,11 @@ test "each example prints its report, from a file or from standard input" with s
     ("bus-gate", ""),
     ("late-turn", ""),
     ("bus-in-two-stages", " --extend 8"),
+    ("two-buses", ""),
+    ("extra-second", " --extend 3"),
+    ("slip-road", ""),
+    ("equal-roads", ""),
+    ("all-red", ""),
   )
   printed = CommandResult { stdout: example("{name}.txt") }
   with_tool(site: "{name}.json", () => {
@@ -261,6 +266,71 @@ test "maximums that can't be kept are refused in words" with scenarios {
       with_maximums("early-cut-off.json", [("A", "40"), ("B", "20"), ("C", "10")]),
       "the maximums don't fill 90 s: they allow a cycle of at most 80 s",
     )
+  })
+}
+
+test "a green that wraps is refused with its stages in the order that it runs" with scenarios {
+  input = `
+    {
+      "cycle": 90,
+      "movements": [
+        {"name": "Main", "type": "car", "count": 500, "lane_capacity": 1800},
+        {"name": "Walk", "type": "pedestrian", "length": 12}
+      ],
+      "conflicts": [["Main", "Walk"]],
+      "stages": [
+        {"name": "A", "movements": ["Walk"], "clearance": 5, "maximum": 6},
+        {"name": "B", "movements": ["Main"], "clearance": 5},
+        {"name": "C", "movements": ["Walk"], "clearance": 5, "maximum": 5}
+      ]
+    }
+    `
+  with_tool(() => {
+    expect_bad_input(
+      input,
+      `"Walk" needs 17 s of green, but the maximums of stages "C", "A" allow only 16 s`,
+    )
+  })
+}
+
+test "a cycle that's one second more than the maximums fill is refused" with scenarios {
+  input = `
+    {
+      "cycle": 71,
+      "movements": [
+        {"name": "Main", "type": "car", "count": 900, "lane_capacity": 1800},
+        {"name": "Side", "type": "car", "count": 300, "lane_capacity": 1800}
+      ],
+      "conflicts": [["Main", "Side"]],
+      "stages": [
+        {"name": "A", "movements": ["Main"], "clearance": 5, "maximum": 40},
+        {"name": "B", "movements": ["Side"], "clearance": 5, "maximum": 20}
+      ]
+    }
+    `
+  with_tool(() => {
+    expect_bad_cycle(input, "the maximums don't fill 71 s: they allow a cycle of at most 70 s")
+  })
+}
+
+test "a maximum on a stage that two crossings share lengthens the required cycle" with scenarios {
+  input = `
+    {
+      "cycle": 45,
+      "movements": [
+        {"name": "North", "type": "pedestrian", "length": 27.6},
+        {"name": "South", "type": "pedestrian", "length": 27.6}
+      ],
+      "conflicts": [],
+      "stages": [
+        {"name": "A", "movements": ["North"], "clearance": 5},
+        {"name": "B", "movements": ["North", "South"], "clearance": 5, "maximum": 10},
+        {"name": "C", "movements": ["South"], "clearance": 5}
+      ]
+    }
+    `
+  with_tool(() => {
+    expect_bad_cycle(input, "the minimums don't fit in 45 s: they require a cycle of 55 s")
   })
 }
 
