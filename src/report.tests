@@ -3,7 +3,7 @@ import ./signals/maximums { MaximumTooShort }
 import ./signals/model
 import ./signals/plan { CycleTooLong, CycleTooShort, draft }
 import ./signals/priority { extend }
-import ./signals/samples { bus, car, crossing, intergreen, site }
+import ./signals/samples { bus, car, crossing, intergreen, site, stage_greens }
 
 // The report's lines, with one space between words.
 fn lines_of(report: Str) -> List<Text> { report.lines().map(line => line.words().list().join(" ")) }
@@ -156,13 +156,13 @@ fn expected_cost(
 
 fn compare_with_model(small: Intersection, seconds: PositiveSeconds) {
   base = draft(small) catch CycleTooShort(_) | CycleTooLong(_) | MaximumTooShort(_) { return }
-  timing = base.stages().map(stage => stage.green)
+  timing = stage_greens(base)
   expect lines_of(timings(base)) == expected_timings(small, timing)
 
   for at, movement in small.movements {
     if movement is not :bus(_) { continue }
     extension = extend(base, movement.name(), seconds)
-    extended = extension.plan.stages().map(stage => stage.green)
+    extended = stage_greens(extension.plan)
     expect lines_of(cost(base, extension)) == expected_cost(small, at, seconds, timing, extended)
   }
 }

@@ -3,30 +3,29 @@ import ./intersection { PositiveSeconds }
 import ./model
 import ./plan { CycleTooLong, CycleTooShort, Plan, draft }
 import ./priority { extend }
-import ./samples { bus, car, crossing, intergreen, site, with_maximums }
-
-fn greens(timed: Plan) -> List<Int> { timed.stages().map(stage => stage.green) }
+import ./samples { bus, car, crossing, intergreen, site, stage_greens, with_maximums }
 
 test "the seconds that a stage can't take go to the others by load" {
   roads = site(105, [car("a", 1200), car("b", 400), car("c", 200)], "a | b | c")
-  expect greens(draft(roads)) == [60, 20, 10]
-  expect greens(draft(with_maximums(roads, [30, none, none]))) == [30, 40, 20]
-  expect greens(draft(with_maximums(roads, [30, none, 15]))) == [30, 45, 15]
+  expect stage_greens(draft(roads)) == [60, 20, 10]
+  expect stage_greens(draft(with_maximums(roads, [30, none, none]))) == [30, 40, 20]
+  expect stage_greens(draft(with_maximums(roads, [30, none, 15]))) == [30, 45, 15]
 }
 
 test "an all-red stage gets the seconds that no other can take" {
-  expect greens(draft(with_maximums(site(90, [car("a", 900)], "a |"), [30, none]))) == [30, 50]
+  expect stage_greens(draft(with_maximums(site(90, [car("a", 900)], "a |"), [30, none])))
+    == [30, 50]
 }
 
 test "a movement that's green twice makes up in one stage what it can't have in the other" {
   roads = site(100, [car("a", 900), car("b", 300)], "b | a | b | a")
-  expect greens(draft(with_maximums(roads, [none, none, none, 8]))) == [10, 52, 10, 8]
+  expect stage_greens(draft(with_maximums(roads, [none, none, none, 8]))) == [10, 52, 10, 8]
 }
 
 test "an extension stops when all of the bus's stages are at their maximums" {
   roads = site(90, [bus("bus", 10), car("side", 700)], "bus | bus | side")
   extension = extend(draft(with_maximums(roads, [4, 6, none])), "bus", 30)
-  expect greens(extension.plan) == [4, 6, 65] and extension.bus.after == 15
+  expect stage_greens(extension.plan) == [4, 6, 65] and extension.bus.after == 15
 }
 
 test "the required cycle is one that keeps the maximums" {
@@ -35,14 +34,14 @@ test "the required cycle is one that keeps the maximums" {
 
   limited = with_maximums(crossings, [none, 10, none])
   expect draft(limited) fails CycleTooShort { cycle: 45, required: 55 }
-  expect greens(draft(Intersection { ..limited, cycle: 55 })) == [15, 10, 15]
+  expect stage_greens(draft(Intersection { ..limited, cycle: 55 })) == [15, 10, 15]
 }
 
 // Gives each stage a maximum that both plans reach, or all but reach.
 fn just_above(one: Plan, other: Plan, edit rng: random.Rng) -> Intersection {
   var limited = copy one.site
-  for at, green in greens(one) {
-    limited.stages[at].maximum = max(green, greens(other)[at]) + rng.below(2)
+  for at, green in stage_greens(one) {
+    limited.stages[at].maximum = max(green, stage_greens(other)[at]) + rng.below(2)
   }
 
   limited
@@ -74,12 +73,13 @@ fn three_rounds(cycle: PositiveSeconds, maximum: PositiveSeconds?) -> Intersecti
 }
 
 test "maximums that aren't reached don't stall a sequence that repeats" {
-  expect greens(draft(three_rounds(360, 25))).map(green => "{green}").join(" ")
+  expect stage_greens(draft(three_rounds(360, 25))).map(green => "{green}").join(" ")
     == "8 11 10 12 12 13 12 9 9 8 10 10 11 12 12 12 9 8 7 10 10 11 12 12 12 9 8"
-  expect greens(draft(three_rounds(369, 25))).map(green => "{green}").join(" ")
+  expect stage_greens(draft(three_rounds(369, 25))).map(green => "{green}").join(" ")
     == "8 11 11 12 13 13 13 10 9 8 11 10 12 12 13 12 9 9 8 10 10 11 12 12 12 9 8"
   for cycle in [378, 387] {
-    expect greens(draft(three_rounds(cycle, 25))) == greens(draft(three_rounds(cycle, none)))
+    expect stage_greens(draft(three_rounds(cycle, 25)))
+      == stage_greens(draft(three_rounds(cycle, none)))
   }
 }
 
@@ -94,8 +94,8 @@ test "a maximum that would cut a crossing short is refused, whatever the cycle" 
 
 test "a green has the maximums of all its stages, and the clearances between them" {
   corner = site(90, [car("road", 500), crossing("walk", 12)], "walk | road | walk")
-  expect greens(draft(with_maximums(corner, [6, none, 6]))) == [6, 63, 6]
-  expect greens(draft(with_maximums(corner, [1, none, none]))) == [1, 63, 11]
+  expect stage_greens(draft(with_maximums(corner, [6, none, 6]))) == [6, 63, 6]
+  expect stage_greens(draft(with_maximums(corner, [1, none, none]))) == [1, 63, 11]
   expect draft(with_maximums(corner, [6, none, 5])) fails MaximumTooShort {
     stages: ["3", "1"],
     purpose: :minimum("walk", 17),
@@ -128,7 +128,7 @@ test "a maximum that would cut an intergreen short is refused, with just the sta
 test "a cycle that the maximums can't fill is refused with the longest that they can" {
   roads = with_maximums(site(71, [car("a", 900), car("b", 300)], "a | b"), [40, 20])
   expect draft(roads) fails CycleTooLong { cycle: 71, longest: 70 }
-  expect greens(draft(Intersection { ..roads, cycle: 70 })) == [40, 20]
+  expect stage_greens(draft(Intersection { ..roads, cycle: 70 })) == [40, 20]
   expect draft(with_maximums(site(46, [car("a", 900)], "a"), [40])) fails CycleTooLong {
     cycle: 46,
     longest: 45,

@@ -1,6 +1,6 @@
 import ./intersection { Crossing, Movement, Traffic }
 import ./model
-import ./samples { car, crossing, intergreen, site }
+import ./samples { car, crossing, intergreen, site, stage_greens }
 
 fn green(start: Int, seconds: Int) -> Green { Green { start, seconds } }
 
@@ -43,10 +43,6 @@ test "a crossing that's green twice gets its whole minimum both times" {
     == [green(0, 17), green(34, 17)]
 }
 
-fn stage_greens(small: Intersection) -> List<Int> {
-  draft(small).stages().map(stage => stage.green)
-}
-
 test "the stages between two movements get the green that their intergreen needs" {
   (sequence, greens) = each<(Str, List<Int>)>(
     ("walk | | road", [17, 16, 51]),
@@ -56,7 +52,8 @@ test "the stages between two movements get the green that their intergreen needs
     ("walk | | road | walk | | road", [17, 16, 6, 17, 16, 6]),
   )
   movements = [car("road", 900, minimum: 1), crossing("walk", 12)]
-  expect stage_greens(site(90, movements, sequence, 2, [intergreen("walk", "road", 20)])) == greens
+  corner = site(90, movements, sequence, 2, [intergreen("walk", "road", 20)])
+  expect stage_greens(draft(corner)) == greens
 }
 
 test "the required cycle counts the intergreens, however long they are" {
@@ -125,7 +122,7 @@ fn compare_with_model(small: Intersection) {
     return
   }
 
-  timing = plan.stages().map(stage => stage.green)
+  timing = stage_greens(plan)
   expect safe.has(timing)
 
   allowed = safe.map(other => model.shares(small, other))

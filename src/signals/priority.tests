@@ -2,7 +2,7 @@ import ./intersection { Intersection }
 import ./maximums { MaximumTooShort }
 import ./model
 import ./plan { CycleTooLong, CycleTooShort, draft }
-import ./samples { bus, car, crossing, intergreen, site }
+import ./samples { bus, car, crossing, intergreen, site, stage_greens }
 
 fn change(movement: Size, before: Int, after: Int) -> Change { Change { movement, before, after } }
 
@@ -41,12 +41,12 @@ test "an extension's seconds go in the stage where they also help the most loade
 
 test "an extension's seconds even out the stages where it makes no difference to any movement" {
   base = draft(site(100, [bus("bus", 10), car("side", 700)], "bus | side | bus | side"))
-  expect extend(base, "bus", 10).plan.stages().map(stage => stage.green) == [12, 28, 12, 28]
+  expect stage_greens(extend(base, "bus", 10).plan) == [12, 28, 12, 28]
 }
 
 test "an extension stops at the others' minimums" {
   extension = extend(busy_corner(), "bus", 3600)
-  expect extension.plan.stages().map(stage => stage.green) == [42, 7, 7, 17]
+  expect stage_greens(extension.plan) == [42, 7, 7, 17]
 
   again = extend(extension.plan, "bus", 1)
   expect again.bus == change(0, 42, 42)
@@ -62,14 +62,14 @@ test "a crossing can pay what it has above its minimum, and no more" {
 test "an extension can't take the green that an intergreen needs" {
   movements = [bus("bus", 10), crossing("walk", 12), car("side", 900)]
   base = draft(site(90, movements, "bus | walk | side", 2, [intergreen("walk", "bus", 24)]))
-  expect extend(base, "bus", 3600).plan.stages().map(stage => stage.green) == [47, 17, 20]
+  expect stage_greens(extend(base, "bus", 3600).plan) == [47, 17, 20]
 }
 
 // The stages' greens in the plan, and with the bus extended by 10 s.
 fn both_tables(corner: Intersection) -> (List<Int>, List<Int>) {
   base = draft(corner)
   extended = extend(base, "bus", 10).plan
-  (base.stages().map(stage => stage.green), extended.stages().map(stage => stage.green))
+  (stage_greens(base), stage_greens(extended))
 }
 
 test "a crossing that's green as the tables change keeps its minimum" {
@@ -113,7 +113,7 @@ test "only a bus can have priority" {
 
 fn compare_with_model(small: Intersection, seconds: PositiveSeconds) {
   base = draft(small) catch CycleTooShort(_) | CycleTooLong(_) | MaximumTooShort(_) { return }
-  plain = base.stages().map(stage => stage.green)
+  plain = stage_greens(base)
   safe = model.safe_timings(small, small.cycle)
     .filter(timing => model.can_interrupt(small, plain, timing))
   others = safe.map(timing => model.totals(small, timing))
@@ -122,7 +122,7 @@ fn compare_with_model(small: Intersection, seconds: PositiveSeconds) {
   for at, movement in small.movements {
     if movement is not :bus(_) { continue }
     extension = extend(base, movement.name(), seconds)
-    timing = extension.plan.stages().map(stage => stage.green)
+    timing = stage_greens(extension.plan)
     expect safe.has(timing)
     expect extension.plan.intergreens().map(entry => entry.gets)
       == small.intergreens.map(entry => model.gets(small, timing, entry))

@@ -1,9 +1,10 @@
-// Short ways for tests to describe an intersection.
+// Short ways for tests to describe an intersection, and to read its plan.
 
 import ./intersection {
   Count, Crossing, Intergreen, Intersection, Meters, Movement, PositiveSeconds, Seconds, Stage,
   Traffic,
 }
+import ./plan { Plan }
 
 pub fn car(name: Str, count: Count, minimum: PositiveSeconds = 7) -> Movement {
   :car(Traffic { name, count, lane_capacity: 1800, minimum })
@@ -58,3 +59,5 @@ pub fn bus_that_gains_extra() -> Intersection {
   for at, clearance in [0, 0, 1, 1] { small.stages[at].clearance = clearance }
   small
 }
+
+pub fn stage_greens(timed: Plan) -> List<Int> { timed.stages().map(stage => stage.green) }

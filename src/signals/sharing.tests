@@ -1,37 +1,36 @@
-import ./intersection { PositiveSeconds, Traffic }
+import ./intersection { Traffic }
 import ./plan { draft }
-import ./samples { car, crossing, site }
-
-fn stage_greens(cycle: PositiveSeconds, movements: [Movement], sequence: Str) -> List<Int> {
-  draft(site(cycle, movements, sequence)).stages().map(stage => stage.green)
-}
+import ./samples { car, crossing, site, stage_greens }
 
 test "green goes in proportion to traffic per lane" {
-  expect stage_greens(90, [car("a", 900), car("b", 300)], "a | b") == [60, 20]
+  expect stage_greens(draft(site(90, [car("a", 900), car("b", 300)], "a | b"))) == [60, 20]
 
   wide = Movement.car(Traffic { name: "a", count: 900, lane_capacity: 1800, lanes: 3 })
-  expect stage_greens(90, [wide, car("b", 300)], "a | b") == [40, 40]
+  expect stage_greens(draft(site(90, [wide, car("b", 300)], "a | b"))) == [40, 40]
 }
 
 test "a crossing keeps its minimum against any traffic" {
-  expect stage_greens(90, [car("a", 1_000_000), crossing("walk", 24)], "a | walk") == [53, 27]
+  expect stage_greens(draft(site(90, [car("a", 1_000_000), crossing("walk", 24)], "a | walk")))
+    == [53, 27]
 }
 
 test "a spanning movement takes its seconds in the stage where they also help another" {
   movements = [car("through", 1200), car("quiet", 10), car("busy", 600), car("side", 300)]
-  expect stage_greens(90, movements, "through quiet | through busy | side") == [7, 52, 16]
-  expect stage_greens(90, movements, "through busy | side | through quiet") == [52, 16, 7]
+  expect stage_greens(draft(site(90, movements, "through quiet | through busy | side")))
+    == [7, 52, 16]
+  expect stage_greens(draft(site(90, movements, "through busy | side | through quiet")))
+    == [52, 16, 7]
 }
 
 test "both greens of a movement count toward its load" {
   movements = [car("twice", 500), car("a", 400), car("b", 100), car("c", 100), car("d", 100)]
-  expect stage_greens(90, movements, "twice a | b | twice c | d") == [40, 10, 10, 10]
+  expect stage_greens(draft(site(90, movements, "twice a | b | twice c | d"))) == [40, 10, 10, 10]
   expect draft(site(90, movements, "twice a | b | twice c | d")).load_percent(0) == 50
 }
 
 test "a tie goes to the shorter green, and then to the movement that's listed first" {
-  expect stage_greens(91, [car("b", 500), car("a", 500)], "a | b") == [40, 41]
-  expect stage_greens(90, [car("a", 0), crossing("walk", 24)], "a | walk") == [40, 40]
+  expect stage_greens(draft(site(91, [car("b", 500), car("a", 500)], "a | b"))) == [40, 41]
+  expect stage_greens(draft(site(90, [car("a", 0), crossing("walk", 24)], "a | walk"))) == [40, 40]
 }
 
 test "a load is over 100% as soon as more arrives than can leave" {
@@ -43,12 +42,14 @@ test "a load is over 100% as soon as more arrives than can leave" {
 
 test "a movement's seconds move to whichever of its greens helps another" {
   movements = [car("twice", 900), car("quiet", 10), car("side", 300)]
-  expect stage_greens(100, movements, "twice | side | twice quiet | side") == [7, 10, 53, 10]
+  expect stage_greens(draft(site(100, movements, "twice | side | twice quiet | side")))
+    == [7, 10, 53, 10]
 }
 
 test "stages are as even as they can be where it makes no difference to any movement" {
-  expect stage_greens(100, [car("a", 900), car("b", 300)], "a | b | a | b") == [30, 10, 30, 10]
-  expect stage_greens(90, [], "|") == [40, 40]
+  expect stage_greens(draft(site(100, [car("a", 900), car("b", 300)], "a | b | a | b")))
+    == [30, 10, 30, 10]
+  expect stage_greens(draft(site(90, [], "|"))) == [40, 40]
 }
 
 test "loads are compared exactly at the ends of every range" {
@@ -56,11 +57,11 @@ test "loads are compared exactly at the ends of every range" {
   one = Traffic { name: "a", count: 999_999, lane_capacity, lanes }
   other = Traffic { ..one, name: "b", count: 1_000_000 }
   base = draft(site(3600, [:car(one), :car(other)], "a | b", clearance: 0))
-  expect base.stages().map(stage => stage.green) == [1800, 1800]
+  expect stage_greens(base) == [1800, 1800]
   expect base.load_percent(1) == percent
 
   odd = draft(site(3599, [:car(one), :car(other)], "a | b", clearance: 0))
-  expect odd.stages().map(stage => stage.green) == [1799, 1800]
+  expect stage_greens(odd) == [1799, 1800]
 }
 
 // Some of the offers here could be met in half seconds, in many ways, but never in whole ones.
