@@ -1,3 +1,4 @@
+import ./signals/drawn
 import ./signals/intersection { Intersection, PositiveSeconds }
 import ./signals/maximums { MaximumTooShort }
 import ./signals/model
@@ -168,28 +169,28 @@ fn compare_with_model(small: Intersection, seconds: PositiveSeconds) {
 }
 
 test "the report says what the lights do" (seed: u64, seconds: PositiveSeconds) {
-  compare_with_model(model.small_site(seed), seconds)
-  compare_with_model(model.site_with_intergreens(seed), seconds)
-  compare_with_model(model.site_with_maximums(seed), seconds)
+  compare_with_model(drawn.small_site(seed), seconds)
+  compare_with_model(drawn.site_with_intergreens(seed), seconds)
+  compare_with_model(drawn.site_with_maximums(seed), seconds)
 }
 
 test "the model agrees on thousands of reports" {
   set_time_limit(120s)
   for seed in 0..3000 {
-    compare_with_model(model.small_site(u64(seed)), 1 + seed % 4)
+    compare_with_model(drawn.small_site(u64(seed)), 1 + seed % 4)
   }
 }
 
 test "the model agrees on thousands of reports with intergreens" {
   set_time_limit(120s)
   for seed in 0..3000 {
-    compare_with_model(model.site_with_intergreens(u64(seed)), 1 + seed % 4)
+    compare_with_model(drawn.site_with_intergreens(u64(seed)), 1 + seed % 4)
   }
 }
 
 test "the model agrees on thousands of reports with maximums" {
   set_time_limit(120s)
   for seed in 0..3000 {
-    compare_with_model(model.site_with_maximums(u64(seed)), 1 + seed % 4)
+    compare_with_model(drawn.site_with_maximums(u64(seed)), 1 + seed % 4)
   }
 }

@@ -1,5 +1,5 @@
+import ./drawn
 import ./intersection { Intersection }
-import ./model
 import ./plan { CycleTooShort, draft }
 import ./priority { NoSuchBus, extend }
 import ./samples { bus, car, site }
@@ -7,7 +7,7 @@ import ./samples { bus, car, site }
 test "whatever the limit, a plan or an extension is the exact one or else is refused" {
   var answered = 0, refused = 0
   for seed in u64(0)..20 {
-    tangled = model.tangled_site(seed)
+    tangled = drawn.tangled_site(seed)
     base = draft(tangled)
     extended = extend(base, "m0", 3).plan
     for steps in 0..200_000 by 9973 {

@@ -1,3 +1,4 @@
+import ./drawn
 import ./intersection { Crossing, Movement, Traffic }
 import ./model
 import ./samples { car, crossing, intergreen, site, stage_greens }
@@ -65,7 +66,7 @@ test "the required cycle counts the intergreens, however long they are" {
 }
 
 test "a conflict is refused just when the two would be green together" (seed: u64) {
-  small = Intersection { ..model.small_site(seed), cycle: 60 }
+  small = Intersection { ..drawn.small_site(seed), cycle: 60 }
   timing = List.filled(small.stages.size, 1)
   for one, first in small.movements {
     for other, second in small.movements {
@@ -145,15 +146,15 @@ fn compare_with_model(small: Intersection) {
 }
 
 test "no timing that keeps the minimums is fairer than the plan" (seed: u64) {
-  compare_with_model(model.small_site(seed))
+  compare_with_model(drawn.small_site(seed))
 }
 
 test "no timing that keeps the minimums and intergreens is fairer than the plan" (seed: u64) {
-  compare_with_model(model.site_with_intergreens(seed))
+  compare_with_model(drawn.site_with_intergreens(seed))
 }
 
 test "no timing that also keeps the maximums is fairer than the plan" (seed: u64) {
-  compare_with_model(model.site_with_maximums(seed))
+  compare_with_model(drawn.site_with_maximums(seed))
 }
 
 test "a case that was unfair when seconds couldn't move between a movement's greens" {
@@ -170,24 +171,24 @@ test "a case that was unfair when seconds couldn't move between a movement's gre
 
 test "the model agrees on thousands of intersections" {
   set_time_limit(120s)
-  for seed in 0..3000 { compare_with_model(model.small_site(u64(seed))) }
+  for seed in 0..3000 { compare_with_model(drawn.small_site(u64(seed))) }
 }
 
 test "the model agrees on thousands of intersections with intergreens" {
   set_time_limit(120s)
-  for seed in 0..3000 { compare_with_model(model.site_with_intergreens(u64(seed))) }
+  for seed in 0..3000 { compare_with_model(drawn.site_with_intergreens(u64(seed))) }
 }
 
 test "the model agrees on thousands of intersections with maximums" {
   set_time_limit(120s)
-  for seed in 0..3000 { compare_with_model(model.site_with_maximums(u64(seed))) }
+  for seed in 0..3000 { compare_with_model(drawn.site_with_maximums(u64(seed))) }
 }
 
 // Minimums decide most of a small intersection's timing, and loads decide most of these.
 test "the model agrees at real cycle lengths" {
   set_time_limit(120s)
   for seed in 0..150 {
-    small = model.small_site(u64(seed))
+    small = drawn.small_site(u64(seed))
     if small.stages.size <= 3 {
       compare_with_model(Intersection { ..small, cycle: 45 + seed % 46 })
     }

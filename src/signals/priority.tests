@@ -1,3 +1,4 @@
+import ./drawn
 import ./intersection { Intersection }
 import ./maximums { MaximumTooShort }
 import ./model
@@ -183,7 +184,7 @@ fn compare_with_model(small: Intersection, seconds: PositiveSeconds) {
 }
 
 test "the bus gets all that it can, at the fairest cost" (seed: u64, seconds: PositiveSeconds) {
-  compare_with_model(model.small_site(seed), seconds)
+  compare_with_model(drawn.small_site(seed), seconds)
 }
 
 // Each crossing is at its minimum, so the bus could only gain by moving the one that wraps.
@@ -220,21 +221,21 @@ test "the bus gets just what was asked if more would spare no movement" {
 test "the model agrees on thousands of extensions" {
   set_time_limit(120s)
   for seed in 0..5000 {
-    compare_with_model(model.small_site(u64(seed)), 1 + seed % 4)
+    compare_with_model(drawn.small_site(u64(seed)), 1 + seed % 4)
   }
 }
 
 test "the model agrees on thousands of extensions with intergreens" {
   set_time_limit(120s)
   for seed in 0..3000 {
-    compare_with_model(model.site_with_intergreens(u64(seed)), 1 + seed % 6)
+    compare_with_model(drawn.site_with_intergreens(u64(seed)), 1 + seed % 6)
   }
 }
 
 test "the model agrees on thousands of extensions with maximums" {
   set_time_limit(120s)
   for seed in 0..5000 {
-    compare_with_model(model.site_with_maximums(u64(seed)), 1 + seed % 6)
+    compare_with_model(drawn.site_with_maximums(u64(seed)), 1 + seed % 6)
   }
 }
 
@@ -243,7 +244,7 @@ test "the model agrees wherever a bus gains more than was asked" {
   set_time_limit(120s)
   var compared = 0
   for seed in 0..150 {
-    tangled = model.tangled_site(u64(seed))
+    tangled = drawn.tangled_site(u64(seed))
     base = draft(tangled)
     changes = tangled.movements.map(movement => extend(base, movement.name(), 1).bus)
     if changes.all(each => each.after <= each.before + 1) { continue }
