@@ -169,28 +169,13 @@ fn compare_with_model(small: Intersection, seconds: PositiveSeconds) {
 }
 
 test "the report says what the lights do" (seed: u64, seconds: PositiveSeconds) {
-  compare_with_model(drawn.small_site(seed), seconds)
-  compare_with_model(drawn.site_with_intergreens(seed), seconds)
-  compare_with_model(drawn.site_with_maximums(seed), seconds)
+  for kind in drawn.Kind.all { compare_with_model(drawn.small_site(kind, seed), seconds) }
 }
 
-test "the model agrees on thousands of reports" {
+test "the model agrees on thousands of reports of each kind" {
   set_time_limit(120s)
+  kind = each(drawn.Kind.all)
   for seed in 0..3000 {
-    compare_with_model(drawn.small_site(u64(seed)), 1 + seed % 4)
-  }
-}
-
-test "the model agrees on thousands of reports with intergreens" {
-  set_time_limit(120s)
-  for seed in 0..3000 {
-    compare_with_model(drawn.site_with_intergreens(u64(seed)), 1 + seed % 4)
-  }
-}
-
-test "the model agrees on thousands of reports with maximums" {
-  set_time_limit(120s)
-  for seed in 0..3000 {
-    compare_with_model(drawn.site_with_maximums(u64(seed)), 1 + seed % 4)
+    compare_with_model(drawn.small_site(kind, u64(seed)), 1 + seed % 4)
   }
 }

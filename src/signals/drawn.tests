@@ -6,8 +6,18 @@ import ./intersection {
 }
 import ./model
 
+pub type Kind = plain | with_intergreens | with_maximums
+
+pub fn small_site(kind: Kind, seed: u64) -> Intersection {
+  match kind {
+    :plain => plain_site(seed)
+    :with_intergreens => site_with_intergreens(seed)
+    :with_maximums => site_with_maximums(seed)
+  }
+}
+
 // Its movements may be in any set of stages.
-pub fn small_site(seed: u64) -> Intersection {
+fn plain_site(seed: u64) -> Intersection {
   var rng = random.new(seed)
   var stages = List.filled_by(1 + rng.below(5), at => Stage {
     name: "s{at}",
@@ -45,8 +55,8 @@ pub fn small_site(seed: u64) -> Intersection {
 
 // A small intersection with a table. Its intergreens are long where a stage lies between the two.
 // Half of the tables are full, and some of their stages leave out the clearance.
-pub fn site_with_intergreens(seed: u64) -> Intersection {
-  var site = small_site(seed), rng = random.new(~seed)
+fn site_with_intergreens(seed: u64) -> Intersection {
+  var site = plain_site(seed), rng = random.new(~seed)
   shortest = List.filled(site.stages.size, 1)
   is_full = rng.below(2) == 0
   var stages = copy site.stages, intergreens = List<Intergreen>()
@@ -75,9 +85,9 @@ pub fn site_with_intergreens(seed: u64) -> Intersection {
 }
 
 // A small intersection in which most stages have a maximum. Half of them have a table too.
-pub fn site_with_maximums(seed: u64) -> Intersection {
+fn site_with_maximums(seed: u64) -> Intersection {
   var rng = random.new(seed ^ 0x5555)
-  var site = if rng.below(2) == 0 { small_site(seed) } else { site_with_intergreens(seed) }
+  var site = if rng.below(2) == 0 { plain_site(seed) } else { site_with_intergreens(seed) }
   for edit stage in site.stages {
     if rng.below(5) < 3 { stage.maximum = 1 + rng.below(9) }
   }

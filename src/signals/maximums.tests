@@ -51,7 +51,12 @@ test "maximums that the timings stay within change none of them" {
   set_time_limit(120s)
   var rng = random.new(0)
   for seed in u64(0)..2000 {
-    small = if seed < 20 { drawn.tangled_site(seed) } else { drawn.site_with_intergreens(seed) }
+    small = if seed < 20 {
+      drawn.tangled_site(seed)
+    } else {
+      drawn.small_site(:with_intergreens, seed)
+    }
+
     base = draft(small) catch CycleTooShort(_) { continue }
     expect draft(just_above(base, base, edit rng)).stages() == base.stages()
 

@@ -66,7 +66,7 @@ test "the required cycle counts the intergreens, however long they are" {
 }
 
 test "a conflict is refused just when the two would be green together" (seed: u64) {
-  small = Intersection { ..drawn.small_site(seed), cycle: 60 }
+  small = Intersection { ..drawn.small_site(:plain, seed), cycle: 60 }
   timing = List.filled(small.stages.size, 1)
   for one, first in small.movements {
     for other, second in small.movements {
@@ -146,15 +146,15 @@ fn compare_with_model(small: Intersection) {
 }
 
 test "no timing that keeps the minimums is fairer than the plan" (seed: u64) {
-  compare_with_model(drawn.small_site(seed))
+  compare_with_model(drawn.small_site(:plain, seed))
 }
 
 test "no timing that keeps the minimums and intergreens is fairer than the plan" (seed: u64) {
-  compare_with_model(drawn.site_with_intergreens(seed))
+  compare_with_model(drawn.small_site(:with_intergreens, seed))
 }
 
 test "no timing that also keeps the maximums is fairer than the plan" (seed: u64) {
-  compare_with_model(drawn.site_with_maximums(seed))
+  compare_with_model(drawn.small_site(:with_maximums, seed))
 }
 
 test "a case that was unfair when seconds couldn't move between a movement's greens" {
@@ -169,26 +169,17 @@ test "a case that was unfair when seconds couldn't move between a movement's gre
   compare_with_model(small)
 }
 
-test "the model agrees on thousands of intersections" {
+test "the model agrees on thousands of plans of each kind" {
   set_time_limit(120s)
-  for seed in 0..3000 { compare_with_model(drawn.small_site(u64(seed))) }
-}
-
-test "the model agrees on thousands of intersections with intergreens" {
-  set_time_limit(120s)
-  for seed in 0..3000 { compare_with_model(drawn.site_with_intergreens(u64(seed))) }
-}
-
-test "the model agrees on thousands of intersections with maximums" {
-  set_time_limit(120s)
-  for seed in 0..3000 { compare_with_model(drawn.site_with_maximums(u64(seed))) }
+  kind = each(drawn.Kind.all)
+  for seed in 0..3000 { compare_with_model(drawn.small_site(kind, u64(seed))) }
 }
 
 // Minimums decide most of a small intersection's timing, and loads decide most of these.
 test "the model agrees at real cycle lengths" {
   set_time_limit(120s)
   for seed in 0..150 {
-    small = drawn.small_site(u64(seed))
+    small = drawn.small_site(:plain, u64(seed))
     if small.stages.size <= 3 {
       compare_with_model(Intersection { ..small, cycle: 45 + seed % 46 })
     }

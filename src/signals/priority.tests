@@ -184,7 +184,7 @@ fn compare_with_model(small: Intersection, seconds: PositiveSeconds) {
 }
 
 test "the bus gets all that it can, at the fairest cost" (seed: u64, seconds: PositiveSeconds) {
-  compare_with_model(drawn.small_site(seed), seconds)
+  compare_with_model(drawn.small_site(:plain, seed), seconds)
 }
 
 // Each crossing is at its minimum, so the bus could only gain by moving the one that wraps.
@@ -218,24 +218,15 @@ test "the bus gets just what was asked if more would spare no movement" {
   expect extension.payers == [change(2, 26, 25)]
 }
 
-test "the model agrees on thousands of extensions" {
+test "the model agrees on thousands of extensions of each kind" {
   set_time_limit(120s)
-  for seed in 0..5000 {
-    compare_with_model(drawn.small_site(u64(seed)), 1 + seed % 4)
-  }
-}
-
-test "the model agrees on thousands of extensions with intergreens" {
-  set_time_limit(120s)
-  for seed in 0..3000 {
-    compare_with_model(drawn.site_with_intergreens(u64(seed)), 1 + seed % 6)
-  }
-}
-
-test "the model agrees on thousands of extensions with maximums" {
-  set_time_limit(120s)
-  for seed in 0..5000 {
-    compare_with_model(drawn.site_with_maximums(u64(seed)), 1 + seed % 6)
+  (kind, seed_count, most_asked) = each<(drawn.Kind, Int, Int)>(
+    (:plain, 5000, 4),
+    (:with_intergreens, 3000, 6),
+    (:with_maximums, 5000, 6),
+  )
+  for seed in 0..seed_count {
+    compare_with_model(drawn.small_site(kind, u64(seed)), 1 + seed % most_asked)
   }
 }
 
