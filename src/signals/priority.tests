@@ -112,75 +112,125 @@ test "only a bus can have priority" {
   expect "{NoSuchBus { name }}" == "there is no bus movement named \"{name}\""
 }
 
+// One bus's extension, as the model sees it.
+type Trial {
+  site: Intersection,
+  bus: Size,
+  due: Int,                   // the green that the bus asked for, or all that there's room for
+  planned: List<Int>,         // each stage's green in the plan
+  extended: List<Int>,        // and in the extension
+  before: List<Int>,          // each movement's green in the plan
+  after: List<Int>,           // and in the extension
+  timings: [List<Int>],       // every timing that the extension could have had
+  alternatives: [List<Int>],  // each movement's green in each of those
+}
+
 fn compare_with_model(small: Intersection, seconds: PositiveSeconds) {
   base = draft(small) catch CycleTooShort(_) | CycleTooLong(_) | MaximumTooShort(_) { return }
-  plain = stage_greens(base)
-  safe = model.safe_timings(small, small.cycle)
-    .filter(timing => model.can_interrupt(small, plain, timing))
-  others = safe.map(timing => model.totals(small, timing))
-  before = model.totals(small, plain)
+  planned = stage_greens(base)
+  before = model.totals(small, planned)
+  timings = model.safe_timings(small, small.cycle)
+    .filter(timing => model.can_interrupt(small, planned, timing))
+  alternatives = timings.map(timing => model.totals(small, timing))
 
   for at, movement in small.movements {
     if movement is not :bus(_) { continue }
     extension = extend(base, movement.name(), seconds)
-    timing = stage_greens(extension.plan)
-    expect safe.has(timing)
-    expect extension.plan.intergreens().map(entry => entry.gets)
-      == small.intergreens.map(entry => model.gets(small, timing, entry))
+    extended = stage_greens(extension.plan)
+    expect timings.has(extended)
 
-    after = model.totals(small, timing)
-    changes = List.filled_by(after.size, each => change(each, before[each], after[each]))
-    expect extension.bus == changes[at]
-    expect extension.payers == changes.filter(each => each.after < each.before)
-    expect extension.gainers
-      == changes.filter(each => each.after > each.before and each.movement != at)
-
-    most = others.map(other => other[at]).max() else panic("the plan itself is a safe timing")
+    after = model.totals(small, extended)
+    most = alternatives.map(other => other[at]).max() else panic("the plan itself is one of them")
     due = min(before[at] + seconds, most)
-    kept = List.filled_by(after.size, each => min(before[each], after[each]))
-
-    // The bus gets what's due. It only gets more if less would be impossible, or cost someone more.
-    expect after[at] >= due
-    for other in others.filter(other => due <= other[at] < after[at]) {
-      expect any each in 0..kept.size { other[each] < kept[each] }
+    trial = Trial {
+      site: small,
+      bus: at,
+      due,
+      planned,
+      extended,
+      before,
+      after,
+      timings,
+      alternatives,
     }
 
-    // Once the bus is served, the movements bid to keep what they had. The bus gets the least
-    // that's then possible, and the movements bid to gain. Then the stages do both.
-    had = model.shares(small, plain)
-    var left = safe.map(other => model.shares(small, other)).filter(other => other[at] >= due)
-    left = model.movements_bid(small, left, ceilings: had)
-    least = left.map(other => other[at]).min() else panic("bidding always leaves a timing")
-    left.retain(other => other[at] == least)
-    left = model.movements_bid(small, left)
-    left = model.stages_bid(small, left, ceilings: had)
-    expect model.stages_bid(small, left) == [model.shares(small, timing)]
+    trial.expect_reported_by(extension)
+    trial.expect_bus_gets_its_due()
+    trial.expect_outcome_of_bidding()
+    trial.expect_fair_payments()
+    trial.expect_fair_gains()
+    trial.expect_even_stages()
+  }
+}
 
-    // No payer could be let off, except at the cost of one that would then be at least as loaded.
-    for payer in 0..after.size {
-      if after[payer] >= before[payer] { continue }
-      expect not others.any(
-        other => other[at] >= due and model.is_fairer_to(small, payer, kept, other)
-      )
-    }
+fn Trial.expect_reported_by(self, extension: Extension) {
+  changes = List.filled_by(@after.size, at => change(at, @before[at], @after[at]))
+  expect extension.bus == changes[@bus]
+  expect extension.payers == changes.filter(each => each.after < each.before)
+  expect extension.gainers
+    == changes.filter(each => each.after > each.before and each.movement != @bus)
+  expect extension.plan.intergreens().map(entry => entry.gets)
+    == @site.intergreens.map(entry => model.gets(@site, @extended, entry))
+}
 
-    // At the same cost, no movement could gain more, unless one that's as loaded gained less.
-    for other in others.filter(other => other[at] == after[at]) {
-      if any each in 0..kept.size { other[each] < kept[each] } { continue }
-      expect every each in 0..after.size { not model.is_fairer_to(small, each, after, other) }
-    }
+// It only gets more if less would be impossible, or cost someone more.
+fn Trial.expect_bus_gets_its_due(self) {
+  expect @after[@bus] >= @due
+  for other in @alternatives {
+    if @due <= other[@bus] < @after[@bus] { expect @costs_someone_more(other) }
+  }
+}
 
-    // No stage has gained a second that a shorter one could have, with no movement noticing.
-    for giver, stage in base.stages() {
-      for taker in 0..timing.size {
-        if timing[giver] <= max(stage.green, timing[taker] + 1) { continue }
-        var moved = copy timing
-        moved[giver] -= 1
-        moved[taker] += 1
-        expect not safe.has(moved) or model.totals(small, moved) != after
-      }
+// Once the bus is served, the movements bid to keep what they had. The bus gets the least that's
+// then possible, and the movements bid to gain. Then the stages do both.
+fn Trial.expect_outcome_of_bidding(self) {
+  had = model.shares(@site, @planned)
+  var left = @timings.map(other => model.shares(@site, other)).filter(other => other[@bus] >= @due)
+  left = model.movements_bid(@site, left, ceilings: had)
+  least = left.map(other => other[@bus]).min() else panic("bidding always leaves a timing")
+  left.retain(other => other[@bus] == least)
+  left = model.movements_bid(@site, left)
+  left = model.stages_bid(@site, left, ceilings: had)
+  expect model.stages_bid(@site, left) == [model.shares(@site, @extended)]
+}
+
+// No payer could be let off, except at the cost of one that would then be at least as loaded.
+fn Trial.expect_fair_payments(self) {
+  kept = List.filled_by(@after.size, at => @kept_by(at))
+  for payer in 0..@after.size {
+    if @after[payer] >= @before[payer] { continue }
+    expect not @alternatives.any(
+      other => other[@bus] >= @due and model.is_fairer_to(@site, payer, kept, other)
+    )
+  }
+}
+
+// At the same cost, no movement could gain more, unless one that's as loaded gained less.
+fn Trial.expect_fair_gains(self) {
+  for other in @alternatives {
+    if other[@bus] != @after[@bus] or @costs_someone_more(other) { continue }
+    expect every at in 0..@after.size { not model.is_fairer_to(@site, at, @after, other) }
+  }
+}
+
+// No stage has gained a second that a shorter one could have, with no movement noticing.
+fn Trial.expect_even_stages(self) {
+  for giver, green in @extended {
+    for taker in 0..@extended.size {
+      if green <= max(@planned[giver], @extended[taker] + 1) { continue }
+      var moved = copy @extended
+      moved[giver] -= 1
+      moved[taker] += 1
+      expect not @timings.has(moved) or model.totals(@site, moved) != @after
     }
   }
+}
+
+// How much of its green in the plan a movement still has in the extension.
+fn Trial.kept_by(self, movement: Size) -> Int { min(@before[movement], @after[movement]) }
+
+fn Trial.costs_someone_more(self, other: [Int]) -> Bool {
+  any at, green in other { green < @kept_by(at) }
 }
 
 test "the bus gets all that it can, at the fairest cost" (seed: u64, seconds: PositiveSeconds) {
