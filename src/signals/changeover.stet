@@ -1,4 +1,4 @@
-// Keeps the minimums as a controller changes from one table to another.
+// Keeps the minimums and intergreens as a controller changes from one table to another.
 //
 // It changes at second 0. A span that's under way then has opened by the old table, and closes by
 // the new one, so it can be shorter than it is in either.
@@ -18,30 +18,30 @@ internal spec fn meets(before: [Size], after: [Size], needs: [Need], cycle: Int)
 }
 
 // Adds what another timing needs, if the controller is to change to it from `starts` and back.
-internal fn with_changes(minimums: [Need], starts: [Size], cycle: Size) -> List<Need> {
-  proved require ring.meets(starts, minimums, starts.size, cycle)
+internal fn with_changes(needs: [Need], starts: [Size], cycle: Size) -> List<Need> {
+  proved require ring.meets(starts, needs, starts.size, cycle)
   claim every other: [Size] {
     ring.meets(other, result, starts.size, cycle)
-      == (ring.meets(other, minimums, starts.size, cycle)
-        and meets(starts, other, minimums, cycle)
-        and meets(other, starts, minimums, cycle))
+      == (ring.meets(other, needs, starts.size, cycle)
+        and meets(starts, other, needs, cycle)
+        and meets(other, starts, needs, cycle))
   }
 
-  var needs = copy minimums
-  for at, need in minimums {
+  var all = copy needs
+  for at, need in needs {
     invariant every other: [Size] {
-      ring.meets(other, needs, starts.size, cycle)
-        == (ring.meets(other, minimums, starts.size, cycle)
-          and meets(starts, other, minimums[..at], cycle)
-          and meets(other, starts, minimums[..at], cycle))
+      ring.meets(other, all, starts.size, cycle)
+        == (ring.meets(other, needs, starts.size, cycle)
+          and meets(starts, other, needs[..at], cycle)
+          and meets(other, starts, needs[..at], cycle))
     }
 
     if not is_under_way(need.span) { continue }
     opening = Span { ..need.span, until: 0, clearance: 0 }
     closing = Span { ..need.span, from: 0 }
-    needs.push(Need { span: closing, seconds: need.seconds - opening.green(starts, cycle) })
-    needs.push(Need { span: opening, seconds: need.seconds - closing.green(starts, cycle) })
+    all.push(Need { span: closing, seconds: need.seconds - opening.green(starts, cycle) })
+    all.push(Need { span: opening, seconds: need.seconds - closing.green(starts, cycle) })
   }
 
-  needs
+  all
 }

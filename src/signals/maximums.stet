@@ -1,4 +1,4 @@
-// What the stages' maximums allow, and the check that they leave room for the minimums.
+// What the stages' maximums allow, and the check that they leave room for every need.
 
 import ./intersection { Intergreen, Intersection, Seconds }
 import ./ring { Limit, Need, previous_stage }
@@ -50,25 +50,25 @@ internal fn limits_of(site: Intersection, clearances: [Seconds]) -> List<Limit> 
 internal fn ample_cycle(
   site: Intersection,
   clearances: [Seconds],
-  minimums: [Need],
+  needs: [Need],
   limits: [Limit],
 ) -> Size fails MaximumTooShort {
   proved require site.has_clearances(clearances)
   claim if succeeds {
-    any starts: [Size] { ring.fits(starts, minimums, limits, result) }
+    any starts: [Size] { ring.fits(starts, needs, limits, result) }
   }
 
   claim every other: [Size], other_cycle: Int {
-    if ring.fits(other, minimums, limits, other_cycle) {
+    if ring.fits(other, needs, limits, other_cycle) {
       succeeds and result >= min(site.cycle, other_cycle)
     }
   }
 
-  (starts, cycle) = ring.stretch(minimums, limits, site.cycle)
+  (starts, cycle) = ring.stretch(needs, limits, site.cycle)
 
-  // An intergreen is also reserved from the earlier stages of its green. The need that lacks most
+  // An intergreen also has needs from the earlier stages of its green. The need that lacks most
   // is the one from the last, so it names only stages whose maximums matter.
-  worst = minimums.max_by(need => need.seconds - need.span.green(starts, cycle))
+  worst = needs.max_by(need => need.seconds - need.span.green(starts, cycle))
   if worst is some(need) and need.span.green(starts, cycle) < need.seconds {
     fail explain(site, clearances, need, need.span.green(starts, cycle))
   }

@@ -79,31 +79,34 @@ pub fn draft(site: Intersection, max_steps: Size = step_limit) -> Plan
 
   site.check()
   clearances = site.clearances()
-  minimums = reserved(site, clearances)
+  needs = all_needs(site, clearances)
   limits = maximums.limits_of(site, clearances)
-  ample = maximums.ample_cycle(site, clearances, minimums, limits)
+  ample = maximums.ample_cycle(site, clearances, needs, limits)
   if ample < site.cycle { fail CycleTooLong { cycle: site.cycle, longest: ample } }
 
-  needs = ring.with_limits(minimums, limits, site.cycle)
-  starts = ring.place(needs, site.stages.size, site.cycle) else {
-    proof ring.no_shorter_cycle_works(minimums, limits, site.cycle, ample)
-    fail CycleTooShort { cycle: site.cycle, required: ring.shortest_cycle(minimums, limits, ample) }
+  starts = ring.place(
+    ring.with_limits(needs, limits, site.cycle),
+    site.stages.size,
+    site.cycle,
+  ) else {
+    proof ring.no_shorter_cycle_works(needs, limits, site.cycle, ample)
+    fail CycleTooShort { cycle: site.cycle, required: ring.shortest_cycle(needs, limits, ample) }
   }
 
-  var budget = Budget(site, clearances, minimums, limits, starts, max_steps)
+  var budget = Budget(site, clearances, needs, limits, starts, max_steps)
   budget.share_out()
   Plan { site, clearances, starts: budget.starts }
 }
 
-// From here on, the green that an intergreen needs is just one more minimum.
-fn reserved(site: Intersection, clearances: [Seconds]) -> List<Need> {
+// Returns the needs that a timing meets just when it keeps the minimums and the intergreens.
+fn all_needs(site: Intersection, clearances: [Seconds]) -> List<Need> {
   proved require site.is_sound() and site.has_clearances(clearances)
   claim every need in result { need.span.until < site.stages.size }
   claim every starts: [Size], cycle: Int {
     ring.meets(starts, result, site.stages.size, cycle) == is_safe(site, starts, cycle)
   }
 
-  var needs = runs.minimums(site, clearances)
+  var needs = runs.minimum_needs(site, clearances)
   for ending in 0..site.stages.size {
     invariant every starts: [Size], cycle: Int {
       ring.meets(starts, needs, site.stages.size, cycle)
@@ -124,14 +127,14 @@ internal fn Plan.with_priority(self, movement: Size, extra: Size, max_steps: Siz
   claim if succeeds { is_safe_change(@site, @stages(), result.stages()) }
   claim if succeeds { is_safe_change(@site, result.stages(), @stages()) }
 
-  minimums = reserved(@site, @clearances)
+  needs = all_needs(@site, @clearances)
   limits = maximums.limits_of(@site, @clearances)
-  needs = changeover.with_changes(minimums, @starts, @site.cycle)
-  var budget = Budget(@site, @clearances, needs, limits, @starts, max_steps)
+  with_changes = changeover.with_changes(needs, @starts, @site.cycle)
+  var budget = Budget(@site, @clearances, with_changes, limits, @starts, max_steps)
   budget.give_priority(movement, extra)
   extended = Plan { site: @site, clearances: @clearances, starts: budget.starts }
-  proof change_is_safe(minimums, self, extended)
-  proof change_is_safe(minimums, extended, self)
+  proof change_is_safe(needs, self, extended)
+  proof change_is_safe(needs, extended, self)
   extended
 }
 

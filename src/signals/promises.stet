@@ -22,10 +22,10 @@ internal fn Promise.gaps(self) -> List<Span> {
 }
 
 // Returns needs of single spans that add up to the promises, or none if the promises can't be kept.
-// If any split fits beside the minimums and limits, this one does.
+// If any split fits beside the given needs and limits, this one does.
 internal fn split(
   promises: [Promise],
-  minimums: [Need],
+  needs: [Need],
   limits: [Limit],
   cycle: Size,
   edit left: Effort,
@@ -39,8 +39,8 @@ internal fn split(
   }
 
   stage_count = limits.size
-  effort.check_room(minimums.size + promises.size, stage_count)
-  all = minimums.map(need => Promise { spans: [need.span], seconds: need.seconds }) + promises
+  effort.check_room(needs.size + promises.size, stage_count)
+  all = needs.map(need => Promise { spans: [need.span], seconds: need.seconds }) + promises
   var rules = all.map(promise => promise.on_lengths(stage_count))
   rules.push(Inequality { weights: List.filled(stage_count, -1), least: -cycle })
 

@@ -123,7 +123,7 @@ internal spec fn keeps_minimums(site: Intersection, starts: [Size], cycle: Int) 
 }
 
 // Returns the needs that a timing meets just when it keeps the minimums.
-internal fn minimums(site: Intersection, clearances: [Seconds]) -> List<Need> {
+internal fn minimum_needs(site: Intersection, clearances: [Seconds]) -> List<Need> {
   require site.stages.size > 0
   proved require site.has_clearances(clearances)
   claim every need in result { need.span.until < site.stages.size }

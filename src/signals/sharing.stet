@@ -1,4 +1,4 @@
-// Shares out the seconds that the minimums leave.
+// Shares out the seconds that are spare once every need is met.
 //
 // Seconds are promised to movements, and not given to stages. The stages are placed afresh whenever
 // a promise calls for it, so a movement that spans several ends up with its seconds in whichever of
@@ -52,15 +52,15 @@ fn Account.is_needier_than(self, other: Account) -> Bool {
 
 internal type Budget {
   internal readonly cycle: Size,
-  internal readonly minimums: List<Need>,
+  internal readonly needs: List<Need>,    // for minimums, intergreens and any change of tables
   internal readonly limits: List<Limit>,  // one for each stage
   internal readonly starts: List<Size>,   // a timing that keeps every promise so far
   movement_count: Size,
   accounts: List<Account>,  // one for each movement, then for each stage, and then for a bus's red
   effort_left: Effort,
 }
-  // However the seconds are shared, they never come out of a minimum, or pass a maximum.
-  claim ring.fits(@starts, @minimums, @limits, @cycle)
+  // However the seconds are shared, every need is met, and no stage passes its limit.
+  claim ring.fits(@starts, @needs, @limits, @cycle)
   claim every method {
     if (old self).has_single_spans() { succeeds and @has_single_spans() }
   }
@@ -70,17 +70,17 @@ internal spec fn Budget.has_single_spans(self) -> Bool {
   every account in @accounts { account.promise.spans.size == 1 }
 }
 
-// Reserves the minimums, given any timing that keeps them.
+// `starts` may be any timing that meets the needs and keeps the limits.
 internal fn Budget.new(
   site: Intersection,
   clearances: [Seconds],
-  minimums: [Need],
+  needs: [Need],
   limits: [Limit],
   starts: [Size],
   max_steps: Size,
 ) -> Budget {
   proved require site.is_sound() and site.has_clearances(clearances)
-  proved require ring.fits(starts, minimums, limits, site.cycle)
+  proved require ring.fits(starts, needs, limits, site.cycle)
   claim result.has_single_spans() or runs.has_split_green(site)
 
   stage_count = site.stages.size
@@ -88,7 +88,7 @@ internal fn Budget.new(
   accounts = site.movements.map(movement => movement_account(site, clearances, movement))
     + List.filled_by(stage_count, stage => stage_account(site, stage, clearances[stage]))
   effort_left = Effort { steps: max_steps }
-  Budget { cycle: site.cycle, minimums, limits, starts, movement_count, accounts, effort_left }
+  Budget { cycle: site.cycle, needs, limits, starts, movement_count, accounts, effort_left }
 }
 
 // Shares out the cycle again, serving one movement before all others, with up to `extra` seconds
@@ -181,11 +181,11 @@ fn Budget.offer_second(edit self, at: Size) {
   }
 }
 
-// Finds a timing that keeps every minimum and every promise.
+// Finds a timing that meets every need and keeps every promise.
 fn Budget.place_stages(edit self) -> List<Size>? {
-  claim if succeeds and result is some(starts) { ring.fits(starts, @minimums, @limits, @cycle) }
+  claim if succeeds and result is some(starts) { ring.fits(starts, @needs, @limits, @cycle) }
 
   promised = @accounts.map(account => account.promise)
-  shares = try promises.split(promised, @minimums, @limits, @cycle, edit @effort_left)
-  ring.place(ring.with_limits(@minimums, @limits, @cycle) + shares, @limits.size, @cycle)
+  shares = try promises.split(promised, @needs, @limits, @cycle, edit @effort_left)
+  ring.place(ring.with_limits(@needs, @limits, @cycle) + shares, @limits.size, @cycle)
 }
