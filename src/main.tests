@@ -159,7 +159,7 @@ test "there's no plan without stages, a list of conflicts, a file and a cycle" w
   })
 }
 
-test "an empty table of intergreens changes nothing" with scenarios {
+test "an empty list of intergreens changes nothing" with scenarios {
   input = edited("high-street.json", `"stages"`, `"intergreens": [], "stages"`)
   with_tool(() => {
     expect run_command("-", input: input) == CommandResult { stdout: example("high-street.txt") }
@@ -178,7 +178,7 @@ test "a cycle that's too short for an intergreen is refused" with scenarios {
   })
 }
 
-test "each mistake in a table of intergreens is told in words" with scenarios {
+test "each mistake in a list of intergreens is told in words" with scenarios {
   (entry, message) = each(
     (`{"from": "Main", "to": "Wlak", "seconds": 5}`, `there is no movement named "Wlak"`),
     (`{"from": "Main", "to": "Main", "seconds": 5}`, `"Main" is said to conflict with itself`),

@@ -21,12 +21,14 @@ spec fn is_kept_until(before: Plan, after: Plan, until: Size) -> Bool {
     }
 }
 
-// The needs make any table safe, and are met in each of these two and across the change.
+// The needs stand for the minimums and intergreens, and are met in each of these two tables and
+// across the change.
 spec fn are_met_throughout(needs: [Need], before: Plan, after: Plan) -> Bool {
   site = before.site
   after.site == site
     and (every starts: [Size], cycle: Int {
-      ring.meets(starts, needs, site.stages.size, cycle) == is_safe(site, starts, cycle)
+      ring.meets(starts, needs, site.stages.size, cycle)
+        == keeps_minimums_and_intergreens(site, starts, cycle)
     })
     and (every need in needs { need.span.until < site.stages.size })
     and changeover.meets(before.starts, after.starts, needs, site.cycle)
@@ -44,7 +46,7 @@ proof fn change_is_safe(needs: [Need], before: Plan, after: Plan) {
   prove every second in -site.cycle..site.cycle {
     every later in second..site.cycle {
       every at, movement in site.movements {
-        keeps_minimum(site, leaving, entering, movement, second, later)
+        change_keeps_minimum(site, leaving, entering, movement, second, later)
       }
     }
   } by {
@@ -54,7 +56,7 @@ proof fn change_is_safe(needs: [Need], before: Plan, after: Plan) {
   prove every second in -site.cycle..site.cycle {
     every later in second..site.cycle {
       every at, entry in site.intergreens {
-        keeps_intergreen(site, leaving, entering, entry, second, later)
+        change_keeps_intergreen(site, leaving, entering, entry, second, later)
       }
     }
   } by {
@@ -78,7 +80,7 @@ proof fn splice(needs: [Need], before: Plan, after: Plan, until: Size) {
   prove ring.meets(before.starts, needs, site.stages.size, site.cycle)
   prove ring.meets(after.starts, needs, site.stages.size, site.cycle)
   prove ring.meets(joined, needs, site.stages.size, 2 * site.cycle)
-  prove is_safe(site, joined, 2 * site.cycle)
+  prove keeps_minimums_and_intergreens(site, joined, 2 * site.cycle)
 }
 
 proof fn minimum_is_kept(before: Plan, after: Plan, at: Size, second: Int, later: Int) {
@@ -88,7 +90,14 @@ proof fn minimum_is_kept(before: Plan, after: Plan, at: Size, second: Int, later
     every until in 0..site.stages.size { is_kept_until(before, after, until) }
   require at < site.movements.size, -site.cycle <= second <= later < site.cycle
 
-  claim keeps_minimum(site, before.stages(), after.stages(), site.movements[at], second, later)
+  claim change_keeps_minimum(
+    site,
+    before.stages(),
+    after.stages(),
+    site.movements[at],
+    second,
+    later,
+  )
 
   (name, first) = (site.movements[at].name(), second + 1)
   if shows_across(site, before.stages(), after.stages(), name, second)
@@ -128,7 +137,14 @@ proof fn intergreen_is_kept(before: Plan, after: Plan, at: Size, second: Int, la
     every until in 0..site.stages.size { is_kept_until(before, after, until) }
   require at < site.intergreens.size, -site.cycle <= second <= later < site.cycle
 
-  claim keeps_intergreen(site, before.stages(), after.stages(), site.intergreens[at], second, later)
+  claim change_keeps_intergreen(
+    site,
+    before.stages(),
+    after.stages(),
+    site.intergreens[at],
+    second,
+    later,
+  )
 
   entry = site.intergreens[at]
   if later > second + entry.seconds { return }

@@ -56,15 +56,19 @@ internal fn Intersection.clearances(self) -> List<Seconds> {
   List.filled_by(@stages.size, at => @stages[at].clearance else @longest_after(at)?.seconds else 0)
 }
 
-// Each one that's given is long enough, and one is only left out if the table is full.
+// Each one that's given is long enough, and one is only left out if no intergreen is missing.
 pub spec fn Intersection.has_sound_clearances(self) -> Bool {
   every at, stage in @stages {
-    if stage.clearance is some(given) { @is_cleared_in(at, given) } else { @has_full_table() }
+    if stage.clearance is some(given) {
+      @is_cleared_in(at, given)
+    } else {
+      @has_intergreens_both_ways()
+    }
   }
 }
 
 // There are intergreens, and every conflicting pair has one in both directions.
-pub spec fn Intersection.has_full_table(self) -> Bool {
+pub spec fn Intersection.has_intergreens_both_ways(self) -> Bool {
   @intergreens.size > 0
     and (every entry in @intergreens { @has_intergreen(entry.to, entry.from) })
     and every pair in @conflicts {
@@ -95,7 +99,7 @@ fn Intersection.check_clearances(self) fails Mistake {
 // A direction that's missing would otherwise be worked out as needing no clearance at all.
 fn Intersection.check_both_directions(self) fails Mistake {
   require @intergreens.size > 0
-  claim succeeds == @has_full_table()
+  claim succeeds == @has_intergreens_both_ways()
 
   pairs: List<(Text, Text)> = @intergreens.map(entry => (entry.from, entry.to))
   directions = Set.of(pairs)

@@ -171,17 +171,17 @@ pub spec fn is_safe_change(
   every second in -site.cycle..site.cycle {
     every later in second..site.cycle {
       (every movement in site.movements {
-        keeps_minimum(site, before, after, movement, second, later)
+        change_keeps_minimum(site, before, after, movement, second, later)
       })
         and every entry in site.intergreens {
-          keeps_intergreen(site, before, after, entry, second, later)
+          change_keeps_intergreen(site, before, after, entry, second, later)
         }
     }
   }
 }
 
 // If the movement turns green after `second`, it's still green at any `later` within its minimum.
-pub spec fn keeps_minimum(
+pub spec fn change_keeps_minimum(
   site: Intersection,
   before: [StageTiming],
   after: [StageTiming],
@@ -197,7 +197,7 @@ pub spec fn keeps_minimum(
 }
 
 // If `from` is green at `second`, then `to` is red at any `later` within the intergreen.
-pub spec fn keeps_intergreen(
+pub spec fn change_keeps_intergreen(
   site: Intersection,
   before: [StageTiming],
   after: [StageTiming],

@@ -53,21 +53,21 @@ fn plain_site(seed: u64) -> Intersection {
   site
 }
 
-// A small intersection with a table. Its intergreens are long where a stage lies between the two.
-// Half of the tables are full, and some of their stages leave out the clearance.
+// The intergreens are long where a stage lies between the two movements. Half of these have one for
+// every pair that's never green together, and some of their stages leave out the clearance.
 fn site_with_intergreens(seed: u64) -> Intersection {
   var site = plain_site(seed), rng = random.new(~seed)
   shortest = List.filled(site.stages.size, 1)
-  is_full = rng.below(2) == 0
+  has_every_pair = rng.below(2) == 0
   var stages = copy site.stages, intergreens = List<Intergreen>()
   for edit stage in stages {
-    if is_full and rng.below(3) > 0 { stage.clearance = none }
+    if has_every_pair and rng.below(3) > 0 { stage.clearance = none }
   }
 
   for one, from in site.movements {
     for other, to in site.movements {
       if model.are_green_together(site, shortest, one, other) { continue }
-      if not is_full and rng.below(4) == 0 { continue }
+      if not has_every_pair and rng.below(4) == 0 { continue }
       var entry = Intergreen { from: from.name(), to: to.name(), seconds: rng.below(12) }
       for at, clearance in model.clearances(site) {
         if model.is_across(site, at, entry) and entry.seconds > clearance {
@@ -84,7 +84,7 @@ fn site_with_intergreens(seed: u64) -> Intersection {
   Intersection { ..site, cycle: site.cycle + rng.below(5), stages, intergreens }
 }
 
-// A small intersection in which most stages have a maximum. Half of them have a table too.
+// Most of the stages have a maximum. Half of these have intergreens too.
 fn site_with_maximums(seed: u64) -> Intersection {
   var rng = random.new(seed ^ 0x5555)
   var site = if rng.below(2) == 0 { plain_site(seed) } else { site_with_intergreens(seed) }

@@ -86,7 +86,7 @@ pub fn green_times(site: Intersection, timing: [Int], movement: Size) -> List<In
   from_red.split_where(is_green => not is_green).map(green => green.size).filter(size => size > 0)
 }
 
-fn is_safe(site: Intersection, timing: [Int]) -> Bool {
+fn keeps_every_rule(site: Intersection, timing: [Int]) -> Bool {
   for at, stage in site.stages {
     if stage.maximum is some(maximum) and timing[at] > maximum { return false }
   }
@@ -139,8 +139,9 @@ fn splits(seconds: Int, parts: Int) -> List<List<Int>> {
   all
 }
 
-pub fn safe_timings(site: Intersection, cycle: Int) -> List<List<Int>> {
-  splits(cycle - clearances(site).sum(), site.stages.size).filter(timing => is_safe(site, timing))
+pub fn allowed_timings(site: Intersection, cycle: Int) -> List<List<Int>> {
+  splits(cycle - clearances(site).sum(), site.stages.size)
+    .filter(timing => keeps_every_rule(site, timing))
 }
 
 pub fn load(site: Intersection, movement: Size, green: Int) -> F64 {
@@ -211,7 +212,7 @@ fn bid(
   count: Size,
 ) -> List<List<Int>> {
   var possible = copy allowed
-  var granted = List.filled_by(site.movements.size, movement => reserved(site, movement))
+  var granted = List.filled_by(site.movements.size, movement => total_minimum(site, movement))
     + List.filled(site.stages.size, 1)
 
   var bidders = List<Size>.filled_by(count, at => first + at)
@@ -234,7 +235,7 @@ fn rank(site: Intersection, bidder: Size, green: Int) -> (F64, Int, Size) {
 }
 
 // A movement's minimum, for each time that it turns green.
-fn reserved(site: Intersection, movement: Size) -> Int {
+fn total_minimum(site: Intersection, movement: Size) -> Int {
   var minimum = 1
   while not is_long_enough(site.movements[movement], minimum) { minimum += 1 }
 

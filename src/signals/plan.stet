@@ -15,13 +15,13 @@ import ./runs { keeps_minimums }
 pub type Plan { pub readonly site: Intersection, clearances: List<Seconds>, starts: List<Size> }
   claim @site.is_sound()
   claim @site.has_clearances(@clearances)
-  claim is_allowed(@site, @starts, @site.cycle)
+  claim keeps_every_rule(@site, @starts, @site.cycle)
 
-spec fn is_allowed(site: Intersection, starts: [Size], cycle: Int) -> Bool {
-  is_safe(site, starts, cycle) and keeps_maximums(site, starts, cycle)
+spec fn keeps_every_rule(site: Intersection, starts: [Size], cycle: Int) -> Bool {
+  keeps_minimums_and_intergreens(site, starts, cycle) and keeps_maximums(site, starts, cycle)
 }
 
-spec fn is_safe(site: Intersection, starts: [Size], cycle: Int) -> Bool {
+spec fn keeps_minimums_and_intergreens(site: Intersection, starts: [Size], cycle: Int) -> Bool {
   keeps_minimums(site, starts, cycle) and keeps_intergreens(site, starts, cycle)
 }
 
@@ -52,29 +52,30 @@ pub fn draft(site: Intersection, max_steps: Size = step_limit) -> Plan
   // The required cycle is longer than the one that was given. It works, and no shorter one does.
   claim if fails CycleTooShort(refusal) {
     refusal.required > refusal.cycle == site.cycle
-      and (any starts: [Size] { is_allowed(site, starts, refusal.required) })
+      and (any starts: [Size] { keeps_every_rule(site, starts, refusal.required) })
       and every starts: [Size], shorter: Int {
-        if shorter < refusal.required { not is_allowed(site, starts, shorter) }
+        if shorter < refusal.required { not keeps_every_rule(site, starts, shorter) }
       }
   }
 
   // The longest cycle is shorter than the one that was given. It works, and no longer one does.
   claim if fails CycleTooLong(refusal) {
     refusal.longest < refusal.cycle == site.cycle
-      and (any starts: [Size] { is_allowed(site, starts, refusal.longest) })
+      and (any starts: [Size] { keeps_every_rule(site, starts, refusal.longest) })
       and every starts: [Size], longer: Int {
-        if longer > refusal.longest { not is_allowed(site, starts, longer) }
+        if longer > refusal.longest { not keeps_every_rule(site, starts, longer) }
       }
   }
 
   // A maximum is only blamed if no cycle at all would work.
   claim if fails MaximumTooShort(_) {
-    every starts: [Size], cycle: Int { not is_allowed(site, starts, cycle) }
+    every starts: [Size], cycle: Int { not keeps_every_rule(site, starts, cycle) }
   }
 
   // It only gives up if there's no other reason to refuse, and some movement is green twice.
   claim if fails SearchTooLarge(_) {
-    (any starts: [Size] { is_allowed(site, starts, site.cycle) }) and runs.has_split_green(site)
+    (any starts: [Size] { keeps_every_rule(site, starts, site.cycle) })
+      and runs.has_split_green(site)
   }
 
   site.check()
@@ -103,7 +104,8 @@ fn all_needs(site: Intersection, clearances: [Seconds]) -> List<Need> {
   proved require site.is_sound() and site.has_clearances(clearances)
   claim every need in result { need.span.until < site.stages.size }
   claim every starts: [Size], cycle: Int {
-    ring.meets(starts, result, site.stages.size, cycle) == is_safe(site, starts, cycle)
+    ring.meets(starts, result, site.stages.size, cycle)
+      == keeps_minimums_and_intergreens(site, starts, cycle)
   }
 
   var needs = runs.minimum_needs(site, clearances)

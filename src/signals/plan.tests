@@ -103,17 +103,17 @@ fn check_blame(small: Intersection, refusal: MaximumTooShort) {
 }
 
 fn compare_with_model(small: Intersection) {
-  safe = model.safe_timings(small, small.cycle)
+  timings = model.allowed_timings(small, small.cycle)
   plan = draft(small) catch failure {
-    expect safe.is_empty()
+    expect timings.is_empty()
     match failure {
       CycleTooShort(refusal) => {
-        expect model.safe_timings(small, refusal.required - 1).is_empty()
-        expect not model.safe_timings(small, refusal.required).is_empty()
+        expect model.allowed_timings(small, refusal.required - 1).is_empty()
+        expect not model.allowed_timings(small, refusal.required).is_empty()
       }
       CycleTooLong(refusal) => {
-        expect model.safe_timings(small, refusal.longest + 1).is_empty()
-        expect not model.safe_timings(small, refusal.longest).is_empty()
+        expect model.allowed_timings(small, refusal.longest + 1).is_empty()
+        expect not model.allowed_timings(small, refusal.longest).is_empty()
       }
       MaximumTooShort(refusal) => check_blame(small, refusal)
       Mistake(mistake) => fail mistake
@@ -124,14 +124,14 @@ fn compare_with_model(small: Intersection) {
   }
 
   timing = stage_greens(plan)
-  expect safe.has(timing)
+  expect timings.has(timing)
 
-  allowed = safe.map(other => model.shares(small, other))
-  expect model.stages_bid(small, model.movements_bid(small, allowed))
+  shares = timings.map(other => model.shares(small, other))
+  expect model.stages_bid(small, model.movements_bid(small, shares))
     == [model.shares(small, timing)]
 
   greens = model.totals(small, timing)
-  others = safe.map(other => model.totals(small, other))
+  others = timings.map(other => model.totals(small, other))
   for movement in 0..small.movements.size {
     var reported = List.filled(small.cycle, false)
     for run in plan.greens(movement) {

@@ -129,7 +129,7 @@ fn compare_with_model(small: Intersection, seconds: PositiveSeconds) {
   base = draft(small) catch CycleTooShort(_) | CycleTooLong(_) | MaximumTooShort(_) { return }
   planned = stage_greens(base)
   before = model.totals(small, planned)
-  timings = model.safe_timings(small, small.cycle)
+  timings = model.allowed_timings(small, small.cycle)
     .filter(timing => model.can_interrupt(small, planned, timing))
   alternatives = timings.map(timing => model.totals(small, timing))
 

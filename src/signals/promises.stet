@@ -12,8 +12,8 @@ internal fn Promise.green(self, starts: [Size], cycle: Size) -> Int {
 }
 
 // From the end of each span to the start of the next. A span that goes all the way around has no
-// gap, and is given as its own, which no timing can change.
-internal fn Promise.gaps(self) -> List<Span> {
+// red, and is given as its own, which no timing can change.
+internal fn Promise.reds(self) -> List<Span> {
   List.filled_by(@spans.size, at => Span {
     from: @spans[at].until,
     until: @spans[(at + 1) % @spans.size].from,

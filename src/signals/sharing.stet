@@ -123,7 +123,7 @@ internal fn Budget.give_priority(edit self, movement: Size, extra: Size) {
 fn Budget.hold_to_promise(edit self, movement: Size) {
   promise = copy @accounts[movement].promise
   surplus = promise.green(@starts, @cycle) - promise.seconds
-  var red = Promise { spans: promise.gaps(), seconds: 0 }
+  var red = Promise { spans: promise.reds(), seconds: 0 }
   red.seconds = red.green(@starts, @cycle)
 
   at = @accounts.size
