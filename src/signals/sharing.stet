@@ -3,6 +3,9 @@
 // Seconds are promised to movements, and not given to stages. The stages are placed afresh whenever
 // a promise calls for it, so a movement that spans several ends up with its seconds in whichever of
 // them the others can use too.
+//
+// The seconds go in rounds of bidding. What's promised in one round is never taken back in a later
+// one, so the order of the rounds is the order of priority.
 
 import ./effort { Effort }
 import ./intersection { Intersection, Movement, Seconds }
@@ -10,15 +13,49 @@ import ./promises { Promise }
 import ./ring { Limit, Need }
 import ./runs
 
-// A bidder for spare seconds. `ceiling` is the most that its promise could still reach.
-type Account { promise: Promise, ceiling: Int, count: Int = 0, capacity: Int = 1 }
+type Bidder = movement(Size) | stage | bus_red
 
-fn movement_account(site: Intersection, clearances: [Seconds], movement: Movement) -> Account {
+// `ceiling` is the most that the promise could still reach in this round.
+type Account {
+  bidder: Bidder,
+  promise: Promise,
+  ceiling: Int = 0,
+  count: Int = 0,
+  capacity: Int = 1,
+}
+
+// Who bids in a round.
+type Group = only(Bidder) | movements | stages
+
+// What each of them bids for.
+type Goal =
+  | gain(Int)         // this many seconds more than it's been promised
+  | keep(List<Size>)  // the green that it has when the stages start at these seconds
+  | gain_all
+
+fn Group.has(self, bidder: Bidder) -> Bool {
+  match self {
+    :only(chosen) => bidder == chosen
+    :movements => bidder is :movement(_)
+    :stages => bidder is :stage
+  }
+}
+
+fn Goal.ceiling(self, promise: Promise, cycle: Size) -> Int {
+  match self {
+    :gain(seconds) => promise.seconds + seconds
+    :keep(starts) => promise.green(starts, cycle)
+    :gain_all => cycle
+  }
+}
+
+fn movement_account(site: Intersection, clearances: [Seconds], at: Size) -> Account {
   proved require site.has_clearances(clearances)
 
+  movement = site.movements[at]
   spans = runs.spans_of(site, clearances, movement.name())
   seconds = spans.size * movement.minimum()
-  account = Account { promise: Promise { spans, seconds }, ceiling: site.cycle }
+  account = Account { bidder: :movement(at), promise: Promise { spans, seconds } }
   match movement {
     :car(traffic) | :bus(traffic) => Account {
       ..account,
@@ -33,7 +70,7 @@ fn movement_account(site: Intersection, clearances: [Seconds], movement: Movemen
 
 fn stage_account(site: Intersection, stage: Size, clearance: Seconds) -> Account {
   promise = Promise { spans: [runs.stage_span(stage, site.stages.size, clearance)], seconds: 1 }
-  Account { promise, ceiling: site.cycle }
+  Account { bidder: :stage, promise }
 }
 
 // The seconds that are still to be offered.
@@ -55,8 +92,7 @@ internal type Budget {
   internal readonly needs: List<Need>,    // for minimums, intergreens and any change of tables
   internal readonly limits: List<Limit>,  // one for each stage
   internal readonly starts: List<Size>,   // a timing that keeps every promise so far
-  movement_count: Size,
-  accounts: List<Account>,  // one for each movement, then for each stage, and then for a bus's red
+  accounts: List<Account>,
   effort_left: Effort,
 }
   // However the seconds are shared, every need is met, and no stage passes its limit.
@@ -83,74 +119,82 @@ internal fn Budget.new(
   proved require ring.fits(starts, needs, limits, site.cycle)
   claim result.has_single_spans() or runs.has_split_green(site)
 
-  stage_count = site.stages.size
-  movement_count = site.movements.size
-  accounts = site.movements.map(movement => movement_account(site, clearances, movement))
-    + List.filled_by(stage_count, stage => stage_account(site, stage, clearances[stage]))
+  // The search takes the promises in this order, so another could change which ones it gives up on.
+  accounts = List.filled_by(site.movements.size, at => movement_account(site, clearances, at))
+    + List.filled_by(site.stages.size, at => stage_account(site, at, clearances[at]))
   effort_left = Effort { steps: max_steps }
-  Budget { cycle: site.cycle, needs, limits, starts, movement_count, accounts, effort_left }
+  Budget { cycle: site.cycle, needs, limits, starts, accounts, effort_left }
+}
+
+// The stages bid last, to even out any seconds whose place makes no difference to a movement.
+internal fn Budget.share_out(edit self) {
+  @run_round(:movements, :gain_all)
+  @run_round(:stages, :gain_all)
 }
 
 // Shares out the cycle again, serving one movement before all others, with up to `extra` seconds
 // more than it has now.
 internal fn Budget.give_priority(edit self, movement: Size, extra: Size) {
-  for edit account in @accounts { account.ceiling = account.promise.green(@starts, @cycle) }
+  bus = Bidder.movement(movement)
+  planned = copy @starts
 
-  edit favored = @accounts[movement]
-  favored.promise.seconds = favored.ceiling
-  favored.ceiling += extra
-  while @accounts[movement].can_grow() {
-    decreases unoffered(@accounts)
+  // 1. The bus is served first.
+  @promise_current_green(bus)
+  @run_round(:only(bus), :gain(extra))
 
-    @offer_second(movement)
-  }
+  // 2. The rest may only keep what they had, so that none pays for anything but the bus.
+  @run_round(:movements, :keep(planned))
 
-  // At first the rest may only keep what they have, so that none pays for anything but this.
-  @share_among_movements()
-  @hold_to_promise(movement)
+  // 3. A promise only says how little the bus may get. So that it gets no more than it has to, its
+  // red bids for any seconds beyond that.
+  surplus = @open_red_account(bus)
+  @run_round(:only(:bus_red), :gain(surplus))
 
-  // Then they bid for what they can gain alongside it, and the stages to keep what they have.
-  for edit account in @accounts[..@movement_count] { account.ceiling = @cycle }
-  @share_out()
+  // 4. The movements gain what they can alongside the bus.
+  @run_round(:movements, :gain_all)
 
-  // Whatever is left evens out the stages.
-  for edit account in @accounts[@movement_count..][..@limits.size] { account.ceiling = @cycle }
-  @share_out()
+  // 5. No stage is shortened more than it has to be.
+  @run_round(:stages, :keep(planned))
+
+  // 6. Whatever is left evens out the stages.
+  @run_round(:stages, :gain_all)
 }
 
-// A promise only says how little a movement may get. So that it gets no more than it has to, its
-// red bids for any seconds beyond that.
-fn Budget.hold_to_promise(edit self, movement: Size) {
-  promise = copy @accounts[movement].promise
-  surplus = promise.green(@starts, @cycle) - promise.seconds
+fn Budget.promise_current_green(edit self, bidder: Bidder) {
+  edit promise = @accounts[position_of(@accounts, bidder)].promise
+  promise.seconds = promise.green(@starts, @cycle)
+}
+
+// Promises the bus's red the seconds that it has now. Returns how much more green the bus has than
+// it was promised.
+fn Budget.open_red_account(edit self, bus: Bidder) -> Int {
+  promise = copy @accounts[position_of(@accounts, bus)].promise
   var red = Promise { spans: promise.reds(), seconds: 0 }
   red.seconds = red.green(@starts, @cycle)
+  @accounts.push(Account { bidder: :bus_red, promise: red })
+  promise.green(@starts, @cycle) - promise.seconds
+}
 
-  at = @accounts.size
-  @accounts.push(Account { promise: red, ceiling: red.seconds + surplus })
-  while @accounts[at].can_grow() {
+// Offers one second at a time to the neediest of the group, until each has reached the goal or has
+// no room for more.
+fn Budget.run_round(edit self, group: Group, goal: Goal) {
+  for edit account in @accounts {
+    account.ceiling = if group.has(account.bidder) {
+      goal.ceiling(account.promise, @cycle)
+    } else {
+      account.promise.seconds
+    }
+  }
+
+  while neediest(@accounts) is some(at) {
     decreases unoffered(@accounts)
 
     @offer_second(at)
   }
 }
 
-// The stages bid last, to even out any seconds whose place makes no difference to a movement.
-internal fn Budget.share_out(edit self) {
-  @share_among_movements()
-  while neediest(@accounts) is some(stage) {
-    decreases unoffered(@accounts)
-
-    @offer_second(stage)
-  }
-}
-
-fn Budget.share_among_movements(edit self) {
-  while neediest(@accounts[..@movement_count]) is some(movement) {
-    decreases unoffered(@accounts)
-
-    @offer_second(movement)
-  }
+fn position_of(accounts: [Account], bidder: Bidder) -> Size {
+  accounts.find_where(account => account.bidder == bidder) else panic("the bidder has an account")
 }
 
 fn neediest(accounts: [Account]) -> Size? {
