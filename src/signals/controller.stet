@@ -22,10 +22,6 @@ pub spec fn is_in(site: Intersection, stage: Int, name: Str) -> Bool {
   0 <= stage < site.stages.size and any listed in site.stages[stage].movements { listed == name }
 }
 
-pub spec fn Green.fits_in(self, cycle: Int) -> Bool {
-  0 <= @start < cycle and 0 < @seconds <= cycle
-}
-
 pub spec fn Green.covers(self, second: Int, cycle: Int) -> Bool {
   @start <= second < @start + @seconds or second + cycle < @start + @seconds
 }

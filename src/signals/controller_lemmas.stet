@@ -35,26 +35,6 @@ proof fn run_covers(plan: Plan, name: Str, span: Span, second: Int) {
   stages_are_in_order(plan)
 }
 
-spec fn Plan.has_no_gap_under(self, entry: Intergreen, seconds: Int) -> Bool {
-  every ending, earlier in @site.stages {
-    every starting, later in @site.stages {
-      if earlier.serves(entry.from) and later.serves(entry.to) {
-        gaps.gap(@site, @starts, @site.cycle, ending, starting) >= seconds
-      }
-    }
-  }
-}
-
-spec fn Plan.is_shortest_gap(self, entry: Intergreen, seconds: Int) -> Bool {
-  @has_no_gap_under(entry, seconds) and any ending, earlier in @site.stages {
-    any starting, later in @site.stages {
-      earlier.serves(entry.from)
-        and later.serves(entry.to)
-        and gaps.gap(@site, @starts, @site.cycle, ending, starting) == seconds
-    }
-  }
-}
-
 proof fn shown_in_stage(plan: Plan, name: Str, second: Int) {
   require 0 <= second < plan.site.cycle
 
