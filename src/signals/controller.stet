@@ -157,69 +157,6 @@ pub spec fn within_cycle(second: Int, cycle: Int) -> Int {
   if second < 0 { second + cycle } else if second >= cycle { second - cycle } else { second }
 }
 
-// The controller runs one table until second 0, and another from then on. In the cycles on either
-// side of that, the lights keep every minimum and every intergreen.
-pub spec fn is_safe_change(
-  site: Intersection,
-  before: [StageTiming],
-  after: [StageTiming],
-) -> Bool {
-  every second in -site.cycle..site.cycle {
-    every later in second..site.cycle {
-      (every movement in site.movements {
-        change_keeps_minimum(site, before, after, movement, second, later)
-      })
-        and every entry in site.intergreens {
-          change_keeps_intergreen(site, before, after, entry, second, later)
-        }
-    }
-  }
-}
-
-// If the movement turns green after `second`, it's still green at any `later` within its minimum.
-pub spec fn change_keeps_minimum(
-  site: Intersection,
-  before: [StageTiming],
-  after: [StageTiming],
-  movement: Movement,
-  second: Int,
-  later: Int,
-) -> Bool {
-  if not shows_across(site, before, after, movement.name(), second)
-      and shows_across(site, before, after, movement.name(), second + 1)
-      and second < later <= second + movement.minimum() {
-    shows_across(site, before, after, movement.name(), later)
-  }
-}
-
-// If `from` is green at `second`, then `to` is red at any `later` within the intergreen.
-pub spec fn change_keeps_intergreen(
-  site: Intersection,
-  before: [StageTiming],
-  after: [StageTiming],
-  entry: Intergreen,
-  second: Int,
-  later: Int,
-) -> Bool {
-  if shows_across(site, before, after, entry.from, second) and later <= second + entry.seconds {
-    not shows_across(site, before, after, entry.to, later)
-  }
-}
-
-pub spec fn shows_across(
-  site: Intersection,
-  before: [StageTiming],
-  after: [StageTiming],
-  name: Str,
-  second: Int,
-) -> Bool {
-  if second < 0 {
-    shows_green(site, before, name, second + site.cycle)
-  } else {
-    shows_green(site, after, name, second)
-  }
-}
-
 // The total, from which loads and payments are worked out, counts each green second once.
 pub proof fn total_green_matches_the_table(plan: Plan, movement: Size) {
   require movement < plan.site.movements.size

@@ -1,6 +1,12 @@
-// Drafts a timing plan for an intersection.
+// What a timing plan is, and how one is drafted or refused. The parts do the rest:
+//
+// - readout and intergreens give a plan's timings to a caller.
+// - controller says what the lights show by those timings, and states the rules that they keep.
+// - retiming makes a plan that favors a bus, and states the rule for changing to it and back.
+//
+// The two parts of lemmas only help the prover. No rule, and no term of one, is stated there.
 
-part readout, intergreens, controller, controller_lemmas, changeover_lemmas
+part readout, intergreens, controller, retiming, controller_lemmas, retiming_lemmas
 
 import ./changeover
 import ./effort { SearchTooLarge, step_limit }
@@ -117,22 +123,4 @@ fn all_needs(site: Intersection, clearances: [Seconds]) -> List<Need> {
   }
 
   needs
-}
-
-// Retimes the same cycle, to give a movement as many of the extra seconds as there's room for.
-internal fn Plan.with_priority(self, movement: Size, extra: Size, max_steps: Size) -> Plan {
-  claim if fails { runs.has_split_green(@site) }
-  claim if succeeds { result.site == @site }
-  claim if succeeds { is_safe_change(@site, @stages(), result.stages()) }
-  claim if succeeds { is_safe_change(@site, result.stages(), @stages()) }
-
-  needs = all_needs(@site, @clearances)
-  limits = maximums.limits_of(@site, @clearances)
-  with_changes = changeover.with_changes(needs, @starts, @site.cycle)
-  var budget = Budget(@site, @clearances, with_changes, limits, @starts, max_steps)
-  budget.give_priority(movement, extra)
-  extended = Plan { site: @site, clearances: @clearances, starts: budget.starts }
-  proof change_is_safe(needs, self, extended)
-  proof change_is_safe(needs, extended, self)
-  extended
 }

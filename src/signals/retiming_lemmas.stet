@@ -1,4 +1,4 @@
-// Terms and lemmas for the proof that a change of tables is safe.
+// Terms and lemmas for the proof in retiming.stet, that a change of tables is safe.
 
 part of plan
 
