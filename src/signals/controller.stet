@@ -1,6 +1,8 @@
-// What the lights do once a controller is set from a plan's table of stages.
+// What the lights do once a controller is set from a plan's table of stages, and repeats it.
 
 part of plan
+
+// First, the terms in which the rules are stated.
 
 // Whether the controller shows a movement green in a given second of the cycle. The movement has
 // its stages' greens, and their clearances only where it carries on into the next stage.
@@ -22,55 +24,30 @@ pub spec fn is_in(site: Intersection, stage: Int, name: Str) -> Bool {
   0 <= stage < site.stages.size and any listed in site.stages[stage].movements { listed == name }
 }
 
+// Whether the controller shows `from` green in this second, and `to` green so many seconds later.
+pub spec fn follows(
+  site: Intersection,
+  rows: [StageTiming],
+  entry: Intergreen,
+  second: Int,
+  later: Int,
+) -> Bool {
+  shows_green(site, rows, entry.from, second)
+    and shows_green(site, rows, entry.to, within_cycle(second + later, site.cycle))
+}
+
+// For a second that may be in the cycle before, or the one after.
+pub spec fn within_cycle(second: Int, cycle: Int) -> Int {
+  if second < 0 { second + cycle } else if second >= cycle { second - cycle } else { second }
+}
+
 pub spec fn Green.covers(self, second: Int, cycle: Int) -> Bool {
   @start <= second < @start + @seconds or second + cycle < @start + @seconds
 }
 
-pub proof fn conflicting_movements_are_never_green_together(
-  plan: Plan,
-  one: Size,
-  other: Size,
-  second: Int,
-) {
-  require one < plan.site.movements.size, other < plan.site.movements.size
-  require plan.site.conflicts.any(
-    pair => pair.0 == plan.site.movements[one].name()
-      and pair.1 == plan.site.movements[other].name()
-  )
-  require 0 <= second < plan.site.cycle
-  claim not (plan.greens(one).any(green => green.covers(second, plan.site.cycle))
-    and plan.greens(other).any(green => green.covers(second, plan.site.cycle)))
+// Second, the rules that the lights keep.
 
-  greens_match_the_table(plan, one, second)
-  greens_match_the_table(plan, other, second)
-  one_row_holds(plan, second)
-}
-
-// A movement's reported greens are just the seconds in which the controller shows it green.
-pub proof fn greens_match_the_table(plan: Plan, movement: Size, second: Int) {
-  require movement < plan.site.movements.size, 0 <= second < plan.site.cycle
-  claim plan.greens(movement).any(green => green.covers(second, plan.site.cycle))
-    == shows_green(plan.site, plan.stages(), plan.site.movements[movement].name(), second)
-
-  (stages, name) = (plan.site.stages, plan.site.movements[movement].name())
-  at = plan.stage_at(second)
-  one_row_holds(plan, second)
-  prove shows_green(plan.site, plan.stages(), name, second)
-    == (stages[at].serves(name) and plan.stays_green(at, name, second))
-  prove every span: Span {
-    if runs.is_run(plan.site, name, span) {
-      plan.green_of(span).covers(second, plan.site.cycle)
-        == (span.has(at) and plan.stays_green(at, name, second))
-    }
-  } by {
-    run_covers(plan, name, span, second)
-  }
-
-  if stages[at].serves(name) {
-    prove runs.spans_of(plan.site, plan.clearances, name).has(runs.run_through(plan.site, name, at))
-  }
-}
-
+// The controller never shows two conflicting movements green in the same second.
 pub proof fn the_table_never_shows_a_conflict(plan: Plan, one: Text, other: Text, second: Int) {
   require plan.site.conflicts.has((one, other)), 0 <= second < plan.site.cycle
   claim not (shows_green(plan.site, plan.stages(), one, second)
@@ -111,6 +88,53 @@ pub proof fn the_table_keeps_every_intergreen(plan: Plan, at: Size, second: Int,
   nothing_follows_within(plan, at, second, later)
 }
 
+// Third, the rules that what a plan reads out is what the lights show. So all of the above hold of
+// the reported greens too.
+
+// A movement's reported greens are just the seconds in which the controller shows it green.
+pub proof fn greens_match_the_table(plan: Plan, movement: Size, second: Int) {
+  require movement < plan.site.movements.size, 0 <= second < plan.site.cycle
+  claim plan.greens(movement).any(green => green.covers(second, plan.site.cycle))
+    == shows_green(plan.site, plan.stages(), plan.site.movements[movement].name(), second)
+
+  (stages, name) = (plan.site.stages, plan.site.movements[movement].name())
+  at = plan.stage_at(second)
+  one_row_holds(plan, second)
+  prove shows_green(plan.site, plan.stages(), name, second)
+    == (stages[at].serves(name) and plan.stays_green(at, name, second))
+  prove every span: Span {
+    if runs.is_run(plan.site, name, span) {
+      plan.green_of(span).covers(second, plan.site.cycle)
+        == (span.has(at) and plan.stays_green(at, name, second))
+    }
+  } by {
+    run_covers(plan, name, span, second)
+  }
+
+  if stages[at].serves(name) {
+    prove runs.spans_of(plan.site, plan.clearances, name).has(runs.run_through(plan.site, name, at))
+  }
+}
+
+// The total, from which loads and payments are worked out, counts each green second once.
+pub proof fn total_green_matches_the_table(plan: Plan, movement: Size) {
+  require movement < plan.site.movements.size
+
+  spec (site, rows, name) = (plan.site, plan.stages(), plan.site.movements[movement].name())
+  claim if plan.total_green(movement) returns total {
+    total == range_list(0, site.cycle).count(second => shows_green(site, rows, name, second))
+  }
+
+  greens = plan.greens(movement)
+  greens_are_apart(plan, movement)
+  count_covered(greens, site.cycle)
+  prove every second in 0..site.cycle {
+    greens.any(green => green.covers(second, site.cycle)) == shows_green(site, rows, name, second)
+  } by {
+    greens_match_the_table(plan, movement, second)
+  }
+}
+
 // No gap in the table is shorter than an intergreen is said to get.
 pub proof fn no_gap_is_shorter_than_reported(plan: Plan, at: Size, second: Int, later: Int) {
   require at < plan.site.intergreens.size, 0 <= second < plan.site.cycle
@@ -137,41 +161,5 @@ pub proof fn some_gap_is_as_short_as_reported(plan: Plan, at: Size, gets: Int) {
     }
   } by {
     gap_is_shown(plan, at, ending, starting, gets)
-  }
-}
-
-// Whether the controller shows `from` green in this second, and `to` green so many seconds later.
-pub spec fn follows(
-  site: Intersection,
-  rows: [StageTiming],
-  entry: Intergreen,
-  second: Int,
-  later: Int,
-) -> Bool {
-  shows_green(site, rows, entry.from, second)
-    and shows_green(site, rows, entry.to, within_cycle(second + later, site.cycle))
-}
-
-// For a second that may be in the cycle before, or the one after.
-pub spec fn within_cycle(second: Int, cycle: Int) -> Int {
-  if second < 0 { second + cycle } else if second >= cycle { second - cycle } else { second }
-}
-
-// The total, from which loads and payments are worked out, counts each green second once.
-pub proof fn total_green_matches_the_table(plan: Plan, movement: Size) {
-  require movement < plan.site.movements.size
-
-  spec (site, rows, name) = (plan.site, plan.stages(), plan.site.movements[movement].name())
-  claim if plan.total_green(movement) returns total {
-    total == range_list(0, site.cycle).count(second => shows_green(site, rows, name, second))
-  }
-
-  greens = plan.greens(movement)
-  greens_are_apart(plan, movement)
-  count_covered(greens, site.cycle)
-  prove every second in 0..site.cycle {
-    greens.any(green => green.covers(second, site.cycle)) == shows_green(site, rows, name, second)
-  } by {
-    greens_match_the_table(plan, movement, second)
   }
 }
