@@ -6,7 +6,8 @@ import sys
 from pathlib import Path
 
 sys.path.append(str(Path(__file__).parent.parent / "test"))
-from large import check_gives_up, intersection, squares
+from support.checks import check_gives_up
+from support.drawing import intersection, squares
 
 # These spend it on a few long searches, and the last on very many short ones.
 check_gives_up(squares(43, cycle=516))

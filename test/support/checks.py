@@ -1,0 +1,139 @@
+# Runs the built program on one intersection, and checks what it prints against the simulation.
+import json
+import math
+import os
+import re
+import subprocess
+from itertools import permutations
+
+from .simulation import gaps, keeps_intergreens, lights, load, minimum, shortest_green
+
+
+# With a table, the clearances are what we expect the program to work out, so it isn't told them.
+def input_for(site):
+    if "intergreens" not in site:
+        return json.dumps(site)
+    stages = [{key: stage[key] for key in stage if key != "clearance"} for stage in site["stages"]]
+    return json.dumps({**site, "stages": stages})
+
+
+def run(site, timeout):
+    return subprocess.run(
+        [os.environ["PROGRAM"], "-"],
+        input=input_for(site), capture_output=True, text=True, timeout=timeout,
+    )
+
+
+# Returns the report, and the seconds of processor time that it took.
+def timed_report(site, timeout):
+    started = os.times().children_user
+    outcome = run(site, timeout)
+    assert outcome.returncode == 0, outcome
+    return outcome.stdout, os.times().children_user - started
+
+
+def rows_of(table):
+    return [re.split("  +", line) for line in table.splitlines()[1:]]
+
+
+def timing_of(table):
+    return [int(row[2]) for row in rows_of(table)]
+
+
+# Runs a table of stages as a controller would, and returns each movement's seconds of green.
+def run_table(site, table):
+    rows = rows_of(table)
+    assert len(rows) == len(site["stages"])
+    now = 0
+    for row, stage in zip(rows, site["stages"]):
+        start, green, clearance = map(int, row[1:4])
+        assert start == now and green >= 1 and clearance == stage["clearance"], row
+        assert green <= stage.get("maximum", math.inf), row
+        assert row[4:] == (["at maximum"] if green == stage.get("maximum") else []), row
+        now += green + clearance
+    assert now == site["cycle"]
+    assert keeps_intergreens(site, timing_of(table))
+
+    greens = {}
+    for movement in site["movements"]:
+        seconds = lights(site, timing_of(table), movement["name"])
+        assert shortest_green(seconds) >= minimum(movement), movement
+        greens[movement["name"]] = {second for second, is_green in enumerate(seconds) if is_green}
+    for one, other in site["conflicts"]:
+        assert greens[one].isdisjoint(greens[other]), (one, other)
+    return {name: len(seconds) for name, seconds in greens.items()}
+
+
+# There are too many timings to try, so this tries moving one second from any stage to any other.
+def check_sharing(site, timing, totals):
+    movements = {movement["name"]: movement for movement in site["movements"]}
+    loads = {name: load(site, movement, totals[name]) for name, movement in movements.items()}
+    served = [set(stage["movements"]) for stage in site["stages"]]
+    for giver, taker in permutations(range(len(timing)), 2):
+        payers, gainers = served[giver] - served[taker], served[taker] - served[giver]
+        if timing[giver] == 1 or timing[taker] == site["stages"][taker].get("maximum") or not gainers:
+            continue
+        worst = max(loads[name] for name in gainers)
+        if any(load(site, movements[name], max(totals[name] - 1, 1)) >= worst for name in payers):
+            continue
+
+        moved = list(timing)
+        moved[giver] -= 1
+        moved[taker] += 1
+        assert any(
+            shortest_green(lights(site, moved, name)) < minimum(movements[name])
+            for name in served[giver]
+        ) or not keeps_intergreens(site, moved), f"stage {giver} should give stage {taker} a second"
+
+
+# Returns each movement's seconds of green, and the parts of the report that are about extensions.
+def check_draft(site, timeout):
+    printed, _ = timed_report(site, timeout)
+    _, stage_table, movement_table, *extensions = printed.split("\n\n")
+    before = run_table(site, stage_table)
+    assert {row[0]: int(row[3]) for row in rows_of(movement_table)} == before
+    if "intergreens" in site:
+        gets = [int(row[3]) for row in rows_of(extensions.pop(0))]
+        assert gets == gaps(site, timing_of(stage_table))
+    check_sharing(site, timing_of(stage_table), before)
+    return before, extensions
+
+
+def check(site):
+    before, extensions = check_draft(site, timeout=60)
+
+    # Each of the two buses has a heading, a table of changes and a table of stages.
+    assert len(extensions) == 6
+    for bus, (heading, changes, table) in [("m0", extensions[:3]), ("m1", extensions[3:])]:
+        after = run_table(site, table)
+        assert heading == f"Extending {bus} by 10 s" and after[bus] == before[bus] + 10
+        assert sorted((row[0], row[2]) for row in rows_of(changes)) == sorted(
+            (name, f"{before[name]} -> {after[name]}")
+            for name in before
+            if after[name] != before[name]
+        )
+
+
+# A bus may find no room here, so this only runs the tables of the extensions that it gets.
+def check_with_maximums(site, timeout):
+    _, extensions = check_draft(site, timeout)
+    for table in extensions:
+        if table.startswith("Stage"):
+            run_table(site, table)
+
+
+# Gives each stage that has no maximum one that it doesn't reach.
+def check_unreached_maximums(site):
+    printed, seconds = timed_report(site, timeout=30)
+    longest = max(timing_of(printed.split("\n\n")[1]))
+    for maximum in [longest + 2, 2 * longest]:
+        stages = [{"maximum": maximum, **stage} for stage in site["stages"]]
+        limited, limited_seconds = timed_report({**site, "stages": stages}, timeout=30)
+        assert limited == printed
+        assert limited_seconds < 2 * seconds + 0.5, (seconds, limited_seconds)
+
+
+def check_gives_up(site):
+    outcome = run(site, timeout=120)
+    refusal = "greens: the search for the fairest timing is too large: use fewer stages\n"
+    assert (outcome.returncode, outcome.stdout, outcome.stderr) == (3, "", refusal), outcome
