@@ -6,7 +6,7 @@ import os
 from itertools import product
 
 from support.checks import check, check_draft, check_gives_up, check_unreached_maximums, check_with_maximums
-from support.drawing import CYCLE, balanced, intersection, repeating, squares, with_maximums, with_table
+from support.drawing import balanced, intersection, repeating, squares, with_intergreens, with_maximums
 
 if __name__ == "__main__":
     check(intersection(0, stage_count=100, movement_count=300, scattered=False))
@@ -20,11 +20,11 @@ if __name__ == "__main__":
     for seed in range(200):
         check_draft(repeating(seed), timeout=10)
 
-    check(with_table(intersection(1, 40, 60, scattered=False, crossing_count=20), CYCLE, longest=60))
+    check(with_intergreens(intersection(1, 40, 60, scattered=False, crossing_count=20), longest=60))
 
     # Twelve stages and 24 movements with a full table, in a cycle of 240 s, take under a second.
     for seed, scattered in product(range(10), [False, True]):
-        site = with_table(intersection(seed, 12, 24, scattered), cycle=240, longest=20)
+        site = {**with_intergreens(intersection(seed, 12, 24, scattered), longest=20), "cycle": 240}
         started = os.times().children_user
         check_draft(site, timeout=10)
         assert os.times().children_user - started < 1
@@ -32,7 +32,7 @@ if __name__ == "__main__":
     check_with_maximums(with_maximums(intersection(0, 100, 300, scattered=False), 10, 90), timeout=60)
     check_with_maximums(with_maximums(intersection(2, 12, 24, scattered=True), 100, 600), timeout=60)
 
-    site = with_table(intersection(1, 40, 60, scattered=False, crossing_count=20), CYCLE, longest=60)
+    site = with_intergreens(intersection(1, 40, 60, scattered=False, crossing_count=20), longest=60)
     check_with_maximums(with_maximums(site, 60, 150), timeout=60)
 
     for seed in range(25):

@@ -6,21 +6,15 @@ import re
 import subprocess
 from itertools import permutations
 
-from .simulation import gaps, keeps_intergreens, lights, load, minimum, shortest_green
-
-
-# With a table, the clearances are what we expect the program to work out, so it isn't told them.
-def input_for(site):
-    if "intergreens" not in site:
-        return json.dumps(site)
-    stages = [{key: stage[key] for key in stage if key != "clearance"} for stage in site["stages"]]
-    return json.dumps({**site, "stages": stages})
+from .simulation import (
+    Timing, expected_clearances, gaps, keeps_intergreens, lights, load, minimum, shortest_green,
+)
 
 
 def run(site, timeout):
     return subprocess.run(
         [os.environ["PROGRAM"], "-"],
-        input=input_for(site), capture_output=True, text=True, timeout=timeout,
+        input=json.dumps(site), capture_output=True, text=True, timeout=timeout,
     )
 
 
@@ -37,26 +31,28 @@ def rows_of(table):
 
 
 def timing_of(table):
-    return [int(row[2]) for row in rows_of(table)]
+    rows = rows_of(table)
+    return Timing([int(row[2]) for row in rows], [int(row[3]) for row in rows])
 
 
 # Runs a table of stages as a controller would, and returns each movement's seconds of green.
 def run_table(site, table):
-    rows = rows_of(table)
+    rows, timing = rows_of(table), timing_of(table)
     assert len(rows) == len(site["stages"])
+    assert timing.clearances == expected_clearances(site)
     now = 0
     for row, stage in zip(rows, site["stages"]):
         start, green, clearance = map(int, row[1:4])
-        assert start == now and green >= 1 and clearance == stage["clearance"], row
+        assert start == now and green >= 1, row
         assert green <= stage.get("maximum", math.inf), row
         assert row[4:] == (["at maximum"] if green == stage.get("maximum") else []), row
         now += green + clearance
     assert now == site["cycle"]
-    assert keeps_intergreens(site, timing_of(table))
+    assert keeps_intergreens(site, timing)
 
     greens = {}
     for movement in site["movements"]:
-        seconds = lights(site, timing_of(table), movement["name"])
+        seconds = lights(site, timing, movement["name"])
         assert shortest_green(seconds) >= minimum(movement), movement
         greens[movement["name"]] = {second for second, is_green in enumerate(seconds) if is_green}
     for one, other in site["conflicts"]:
@@ -69,17 +65,18 @@ def check_sharing(site, timing, totals):
     movements = {movement["name"]: movement for movement in site["movements"]}
     loads = {name: load(site, movement, totals[name]) for name, movement in movements.items()}
     served = [set(stage["movements"]) for stage in site["stages"]]
-    for giver, taker in permutations(range(len(timing)), 2):
+    greens = timing.greens
+    for giver, taker in permutations(range(len(greens)), 2):
         payers, gainers = served[giver] - served[taker], served[taker] - served[giver]
-        if timing[giver] == 1 or timing[taker] == site["stages"][taker].get("maximum") or not gainers:
+        if greens[giver] == 1 or greens[taker] == site["stages"][taker].get("maximum") or not gainers:
             continue
         worst = max(loads[name] for name in gainers)
         if any(load(site, movements[name], max(totals[name] - 1, 1)) >= worst for name in payers):
             continue
 
-        moved = list(timing)
-        moved[giver] -= 1
-        moved[taker] += 1
+        moved = Timing(list(greens), timing.clearances)
+        moved.greens[giver] -= 1
+        moved.greens[taker] += 1
         assert any(
             shortest_green(lights(site, moved, name)) < minimum(movements[name])
             for name in served[giver]
@@ -125,7 +122,7 @@ def check_with_maximums(site, timeout):
 # Gives each stage that has no maximum one that it doesn't reach.
 def check_unreached_maximums(site):
     printed, seconds = timed_report(site, timeout=30)
-    longest = max(timing_of(printed.split("\n\n")[1]))
+    longest = max(timing_of(printed.split("\n\n")[1]).greens)
     for maximum in [longest + 2, 2 * longest]:
         stages = [{"maximum": maximum, **stage} for stage in site["stages"]]
         limited, limited_seconds = timed_report({**site, "stages": stages}, timeout=30)

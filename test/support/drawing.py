@@ -2,9 +2,17 @@
 import random
 from itertools import combinations, product
 
-CYCLE = 3600
+LONGEST_CYCLE = 3600
+BUSES = ["m0", "m1"]
 
 
+def vehicle(name, count, minimum=7, buses=()):
+    kind = "bus" if name in buses else "car"
+    return {"name": name, "type": kind, "count": count, "lane_capacity": 1800, "minimum": minimum}
+
+
+# Each vehicle is in up to three consecutive stages, or else is scattered over about a third of them.
+# Any two movements that share no stage conflict.
 def intersection(seed, stage_count, movement_count, scattered, crossing_count=0):
     rng = random.Random(seed)
     stages = [
@@ -13,13 +21,8 @@ def intersection(seed, stage_count, movement_count, scattered, crossing_count=0)
     ]
     movements = []
     for number in range(movement_count):
-        movements.append({
-            "name": f"m{number}",
-            "type": "bus" if number < 2 else "car",
-            "count": rng.randint(100, 1000),
-            "lane_capacity": 1800,
-            "minimum": rng.randint(1, 10),
-        })
+        count, minimum = rng.randint(100, 1000), rng.randint(1, 10)
+        movements.append(vehicle(f"m{number}", count, minimum, BUSES))
         home = rng.randrange(stage_count)
         if scattered:
             served = {home} | {at for at in range(stage_count) if rng.random() < 0.3}
@@ -35,7 +38,7 @@ def intersection(seed, stage_count, movement_count, scattered, crossing_count=0)
     together = {pair for stage in stages for pair in combinations(stage["movements"], 2)}
     names = [movement["name"] for movement in movements]
     conflicts = [pair for pair in combinations(names, 2) if pair not in together]
-    return {"cycle": CYCLE, "movements": movements, "conflicts": conflicts, "stages": stages}
+    return {"cycle": LONGEST_CYCLE, "movements": movements, "conflicts": conflicts, "stages": stages}
 
 
 # Each stage comes up several times, so there are very many timings that give the same totals.
@@ -44,13 +47,7 @@ def repeating(seed):
     sequence = [[] for _ in range(rng.randint(4, 7))]
     movements = []
     for number in range(rng.randint(8, 14)):
-        movements.append({
-            "name": f"m{number}",
-            "type": "bus" if number < 2 else "car",
-            "count": rng.choice([400, 500, 500, 500]),
-            "lane_capacity": 1800,
-            "minimum": 7,
-        })
+        movements.append(vehicle(f"m{number}", rng.choice([400, 500, 500, 500]), buses=BUSES))
         for served in rng.sample(sequence, rng.choice([2, 2, 2, 3])):
             served.append(f"m{number}")
 
@@ -84,10 +81,7 @@ def shifted(size, offsets):
 
 # `sequence` has the numbers of each stage's cars.
 def equal_cars(sequence, cycle):
-    movements = [
-        {"name": f"m{car}", "type": "car", "count": 500, "lane_capacity": 1800, "minimum": 7}
-        for car in sorted(set().union(*sequence))
-    ]
+    movements = [vehicle(f"m{car}", 500) for car in sorted(set().union(*sequence))]
     stages = [
         {"name": f"s{at}", "movements": [f"m{car}" for car in cars], "clearance": 3}
         for at, cars in enumerate(sequence)
@@ -97,22 +91,17 @@ def equal_cars(sequence, cycle):
 
 # Gives every conflict an intergreen each way, and leaves the clearances to be worked out. Those that
 # have a stage in between are up to `longest`, so that many of them need green reserved.
-def with_table(site, cycle, longest):
+def with_intergreens(site, longest):
     rng = random.Random(0)
     served = [stage["movements"] for stage in site["stages"]]
-    across = [set(product(one, other)) for one, other in zip(served, served[1:] + served[:1])]
-    adjacent = set().union(*across)
-    table = {
-        pair: rng.randint(0, 4 if pair in adjacent else longest)
+    adjacent = set().union(*map(product, served, served[1:] + served[:1]))
+    intergreens = [
+        {"from": pair[0], "to": pair[1], "seconds": rng.randint(0, 4 if pair in adjacent else longest)}
         for one, other in site["conflicts"]
         for pair in [(one, other), (other, one)]
-    }
-    intergreens = [{"from": one, "to": other, "seconds": table[one, other]} for one, other in table]
-    stages = [
-        {**stage, "clearance": max((table.get(pair, 0) for pair in pairs), default=0)}
-        for stage, pairs in zip(site["stages"], across)
     ]
-    return {**site, "cycle": cycle, "stages": stages, "intergreens": intergreens}
+    stages = [{key: stage[key] for key in stage if key != "clearance"} for stage in site["stages"]]
+    return {**site, "stages": stages, "intergreens": intergreens}
 
 
 def with_maximums(site, shortest, longest):

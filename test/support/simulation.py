@@ -1,7 +1,22 @@
 # Works out what an intersection calls for, and what its lights show second by second.
 import math
+from collections import namedtuple
 from fractions import Fraction
-from itertools import groupby
+from itertools import groupby, product
+
+# Each has an entry for every stage.
+Timing = namedtuple("Timing", ["greens", "clearances"])
+
+
+# Each is as it's given, or else the longest intergreen from its stage to the next.
+def expected_clearances(site):
+    seconds = {(each["from"], each["to"]): each["seconds"] for each in site.get("intergreens", [])}
+    stages, clearances = site["stages"], []
+    for stage, following in zip(stages, stages[1:] + stages[:1]):
+        pairs = product(stage["movements"], following["movements"])
+        needed = max((seconds.get(pair, 0) for pair in pairs), default=0)
+        clearances.append(stage.get("clearance", needed))
+    return clearances
 
 
 def minimum(movement):
@@ -18,9 +33,9 @@ def load(site, movement, green):
 def lights(site, timing, name):
     is_in = [name in stage["movements"] for stage in site["stages"]]
     seconds = []
-    for at, stage in enumerate(site["stages"]):
-        seconds += [is_in[at]] * timing[at]
-        seconds += [is_in[at] and is_in[(at + 1) % len(is_in)]] * stage["clearance"]
+    for at, (green, clearance) in enumerate(zip(timing.greens, timing.clearances)):
+        seconds += [is_in[at]] * green
+        seconds += [is_in[at] and is_in[(at + 1) % len(is_in)]] * clearance
     return seconds
 
 
