@@ -6,6 +6,7 @@ import re
 import subprocess
 from itertools import permutations
 
+from .drawing import BUSES
 from .simulation import (
     Timing, expected_clearances, gaps, keeps_intergreens, lights, load, minimum, shortest_green,
 )
@@ -36,7 +37,7 @@ def timing_of(table):
 
 
 # Runs a table of stages as a controller would, and returns each movement's seconds of green.
-def run_table(site, table):
+def check_table(site, table):
     rows, timing = rows_of(table), timing_of(table)
     assert len(rows) == len(site["stages"])
     assert timing.clearances == expected_clearances(site)
@@ -83,11 +84,12 @@ def check_sharing(site, timing, totals):
         ) or not keeps_intergreens(site, moved), f"stage {giver} should give stage {taker} a second"
 
 
-# Returns each movement's seconds of green, and the parts of the report that are about extensions.
-def check_draft(site, timeout):
+# Checks that the plan is safe, fair and truly reported. Returns each movement's seconds of green, and
+# the parts of the report that are about extensions.
+def check_plan(site, timeout):
     printed, _ = timed_report(site, timeout)
     _, stage_table, movement_table, *extensions = printed.split("\n\n")
-    before = run_table(site, stage_table)
+    before = check_table(site, stage_table)
     assert {row[0]: int(row[3]) for row in rows_of(movement_table)} == before
     if "intergreens" in site:
         gets = [int(row[3]) for row in rows_of(extensions.pop(0))]
@@ -96,13 +98,14 @@ def check_draft(site, timeout):
     return before, extensions
 
 
-def check(site):
-    before, extensions = check_draft(site, timeout=60)
+# Each bus has to get all that was asked, by a safe table, with every gain and payment reported.
+def check_plan_and_full_extensions(site, timeout):
+    before, extensions = check_plan(site, timeout)
 
     # Each of the two buses has a heading, a table of changes and a table of stages.
     assert len(extensions) == 6
-    for bus, (heading, changes, table) in [("m0", extensions[:3]), ("m1", extensions[3:])]:
-        after = run_table(site, table)
+    for bus, (heading, changes, table) in zip(BUSES, [extensions[:3], extensions[3:]]):
+        after = check_table(site, table)
         assert heading == f"Extending {bus} by 10 s" and after[bus] == before[bus] + 10
         assert sorted((row[0], row[2]) for row in rows_of(changes)) == sorted(
             (name, f"{before[name]} -> {after[name]}")
@@ -111,12 +114,12 @@ def check(site):
         )
 
 
-# A bus may find no room here, so this only runs the tables of the extensions that it gets.
-def check_with_maximums(site, timeout):
-    _, extensions = check_draft(site, timeout)
+# Where a bus may find too little room, this only asks that any table that it gets is safe.
+def check_plan_and_any_extensions(site, timeout):
+    _, extensions = check_plan(site, timeout)
     for table in extensions:
         if table.startswith("Stage"):
-            run_table(site, table)
+            check_table(site, table)
 
 
 # Gives each stage that has no maximum one that it doesn't reach.
