@@ -45,6 +45,7 @@ fn expect_bad_input_mentioning(input: Str, words: Str) {
 
 test "each example prints its report, from a file or from standard input" with scenarios {
   (name, options) = each(
+    ("corner", ""),
     ("high-street", ""),
     ("two-stages", ""),
     ("early-cut-off", ""),
